@@ -1,0 +1,19 @@
+# Notes
+
+## Open questions about the spec
+SPEC.md is a short brief. These are the readings that the program follows until the owner says otherwise.
+
+- **Does a door use up its key?** Yes, and the door then stays open. Spending a key on the wrong door is the classic way to spoil a dungeon.
+- **What does a switch do?** Each step onto it flips every gate on its circuit. There are three circuits.
+- **What is a dead end?** Any position from which the exit can't be reached, even if there's still room to walk. A position is where the player stands, together with the state of the keys, doors and switches.
+- **What does the budget count?** Positions whose moves have been tried, counted afresh from each position that's judged. It isn't time, so a verdict is the same on every machine.
+- **Does a rewind land before or after the step that spoiled the level?** Just before it, so that she can choose again.
+
+## Rules that must always hold
+1. The lamp says hopeless only if no sequence of moves reaches the exit from there.
+2. The lamp says attainable only if some sequence of moves does.
+3. The lamp says unknown only when the budget has run out, and the tool never explores past its budget.
+4. Every suggested route replays legally, key for key, and ends where it says it will.
+5. A route that's called the shortest is the shortest.
+6. A rewind blames a step only if the level could be finished before it, and couldn't after it.
+7. No verdict or route outlives an edit of the level.
