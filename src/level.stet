@@ -1,0 +1,117 @@
+// A level's map, and how it's read from text.
+
+pub table Direction | columns: Int | rows: Int | arrow: Str {
+  up                | 0            | -1        | "↑"
+  down              | 0            | 1         | "↓"
+  left              | -1           | 0         | "←"
+  right             | 1            | 0         | "→"
+}
+
+pub data Spot { column: Size, row: Size }
+
+// Returns none past the map's top or left edge.
+pub fn Spot.neighbor(self, direction: Direction) -> Spot? {
+  Spot { column: try Size.of(@column + direction.columns), row: try Size.of(@row + direction.rows) }
+}
+
+// A key or a door. A key fits the doors that have its `letter`, which is in lower case for both.
+// No two items of a level have the same `id`.
+pub data Item { letter: u8, id: u32 }
+
+pub type Circuit = Int where 0 <= it < 3
+
+pub type Tile =
+  | outside
+  | wall
+  | floor
+  | exit
+  | key(Item)
+  | door(Item)
+  | switch(Circuit)
+  | gate(circuit: Circuit, starts_open: Bool)
+  | drop(Direction)
+
+pub type Level {
+  pub readonly rows: List<List<Tile>>,
+  pub readonly start: Spot,
+  pub readonly keys: List<Item>,
+  pub readonly doors: List<Item>,
+}
+
+// Lines and columns count from 1, as a text editor's do.
+pub type Mistake =
+  | not_a_tile(line: Int, column: Int, symbol: Char)
+  | second_start(line: Int, column: Int)
+  | no_start
+  | no_exit
+
+pub fn Mistake.message(self) -> Text {
+  match self {
+    :not_a_tile(line, column, symbol) => {
+      name = if symbol is '!'..='~' { "{symbol}" } else { "U+{Int(symbol).hex(4).upper_ascii()}" }
+      "Line {line}, column {column}: {name} isn't a tile."
+    }
+    :second_start(line, column) => "Line {line}, column {column}: there's already a start (@)."
+    :no_start => "The level needs a start (@)."
+    :no_exit => "The level needs an exit (*)."
+  }
+}
+
+// `id` is used only if the tile is a key or a door.
+pub fn Tile.from_symbol(symbol: Char, id: u32) -> Tile? {
+  byte = try u8.of(Int(symbol))
+  match byte {
+    ' ' => :outside
+    '#' => :wall
+    '.' | '@' => :floor
+    '*' => :exit
+    '^' => :drop(:up)
+    'v' => :drop(:down)
+    '<' => :drop(:left)
+    '>' => :drop(:right)
+    'V' => none  // No key could open this door, since v is a drop.
+    'a'..='z' => :key(Item { letter: byte, id })
+    'A'..='Z' => :door(Item { letter: byte.lower_ascii(), id })
+    '1'..='3' => :switch(Int(byte - '1'))
+    '(' | ')' => :gate(0, byte == '(')
+    '[' | ']' => :gate(1, byte == '[')
+    '{' | '}' => :gate(2, byte == '{')
+    else => none
+  }
+}
+
+pub fn is_comment(line: Str) -> Bool { line.starts_with(";") }
+
+pub fn Level.parse(text: Str) -> Level {
+  var rows = List<List<Tile>>(), keys = List<Item>(), doors = List<Item>()
+  var start: Spot? = none
+  for index, line in text.trim_prefix("\u{feff}").lines() {
+    if is_comment(line) { continue }
+
+    var row = List<Tile>()
+    for column, symbol in line.char_list() {
+      tile = Tile.from_symbol(symbol, u32(keys.size + doors.size))
+        else fail Mistake.not_a_tile(index + 1, column + 1, symbol)
+      if tile is :key(key) { keys.push(key) }
+      if tile is :door(door) { doors.push(door) }
+      if symbol == '@' {
+        if start is not none { fail Mistake.second_start(index + 1, column + 1) }
+        start = Spot { column, row: rows.size }
+      }
+
+      row.push(tile)
+    }
+
+    rows.push(row)
+  }
+
+  found_start = start else fail Mistake.no_start
+  if not rows.any(row => row.has(:exit)) { fail Mistake.no_exit }
+  Level { rows, start: found_start, keys, doors }
+}
+
+// Everything past the end of a row, or below the last one, is outside.
+pub fn Level.tile(self, spot: Spot) -> Tile {
+  row = @rows.get(spot.row) else return :outside
+  row.get(spot.column) else :outside
+}
