@@ -28,7 +28,7 @@ pub type Tile =
   | key(Item)
   | door(Item)
   | switch(Circuit)
-  | gate(circuit: Circuit, starts_open: Bool)
+  | gate(circuit: Circuit, is_open: Bool)
   | drop(Direction)
 
 pub type Level {

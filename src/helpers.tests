@@ -1,0 +1,17 @@
+// Shorthand for the tests of several modules.
+import ./level { Direction, Level }
+import ./rules { Position, step }
+
+// Reads moves that are written like drops, as in ">>v<".
+pub fn moves(arrows: Str) -> List<Direction> {
+  arrows.bytes.map(arrow => Direction.all["^v<>".find(arrow) else panic("not an arrow")])
+}
+
+pub fn position_after(level: Level, route: [Direction]) -> Position {
+  var position = Position.start(level)
+  for move in route {
+    position = step(level, position, move) else panic("an illegal move")
+  }
+
+  position
+}

@@ -1,0 +1,65 @@
+// A slow, plain model of the game, which shares no logic with the program. It plays on the level's
+// text, rubbing out keys and doors and rewriting gates.
+import random
+import ./level { Direction }
+
+pub data Game { rows: List<List<u8>>, column: Int, row: Int, pocket: List<u8> = [] }
+
+pub fn Game.new(text: Str) -> Game {
+  rows = text.lines().map(line => copy line.bytes)
+  row = rows.find_where(line => line.has('@')) else panic("no start")
+  column = rows[row].find('@') else panic("no start")
+  Game { rows, column, row }
+}
+
+fn Game.underfoot(self) -> u8 { @rows.get(@row)?.get(@column) else '#' }
+
+pub fn Game.is_won(self) -> Bool { @underfoot() == '*' }
+
+fn Game.swap_symbols(edit self, open: u8, closed: u8) {
+  for edit line in @rows {
+    for edit symbol in line {
+      if symbol == open { symbol = closed } else if symbol == closed { symbol = open }
+    }
+  }
+}
+
+pub fn Game.after(self, move: Direction) -> Game? {
+  var next = copy self, arrow = u8(0)
+  match move {
+    :up => (next.row, arrow) = (@row - 1, '^')
+    :down => (next.row, arrow) = (@row + 1, 'v')
+    :left => (next.column, arrow) = (@column - 1, '<')
+    :right => (next.column, arrow) = (@column + 1, '>')
+  }
+
+  symbol = next.underfoot()
+  if @is_won() or "# )]}".has(symbol) { return none }
+  if [@underfoot(), symbol].any(crossed => "^v<>".has(crossed) and crossed != arrow) { return none }
+
+  if symbol == '1' { next.swap_symbols('(', ')') }
+  if symbol == '2' { next.swap_symbols('[', ']') }
+  if symbol == '3' { next.swap_symbols('{', '}') }
+  if symbol.is_letter() and symbol != 'v' {
+    if symbol is 'a'..='z' {
+      next.pocket.push(symbol)
+      next.pocket.sort()
+    } else {
+      _ = next.pocket.remove(try next.pocket.find(symbol.lower_ascii()))
+    }
+
+    next.rows[next.row][next.column] = '.'
+  }
+
+  next
+}
+
+// A level of five by four tiles, which is crowded enough to have dead ends.
+pub fn random_level(seed: u64) -> Text {
+  symbols = "..................### aaAAbB112()[]3\{}^v<>^v<>"
+  var rng = random.new(seed)
+  var cells = List.filled_by(18, _ => symbols[rng.below(symbols.size)])
+  cells.extend("@*")
+  rng.shuffle(edit cells)
+  cells.chunks(5).map(row => row.utf8_lossy()).join("\n")
+}
