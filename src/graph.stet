@@ -1,6 +1,6 @@
 // A breadth-first search of the positions that follow from one position.
 import ./level { Direction, Level }
-import ./rules { Position, is_at_exit, replay, step }
+import ./rules { Position, hopeless_stays_hopeless, is_at_exit, is_hopeless, replay, step }
 
 // A move from the position that's numbered `from`.
 pub data Link { from: Size, move: Direction }
@@ -78,6 +78,12 @@ pub fn Graph.new(take level: Frozen<Level>, take origin: Position) -> Graph {
 pub spec fn Graph.origin(self) -> Position { @positions.key_at(0) }
 
 pub fn Graph.is_exhausted(self) -> Bool { @explored == @positions.size }
+
+pub fn Graph.is_exit(self, at: Size) -> Bool {
+  require at < @positions.size
+
+  is_at_exit(@level.value, @positions.key_at(at))
+}
 
 // Tries every move from the nearest position that hasn't been explored.
 pub fn Graph.explore_next(edit self) {
@@ -176,4 +182,17 @@ pub proof fn shorter_routes_end_earlier(graph: Graph, target: Size, route: [Dire
   }
 
   if route.size < graph.distances[target] { route_is_covered(graph, 0, route) }
+}
+
+pub proof fn hope_reaches_origin(graph: Graph, at: Size) {
+  require at < graph.positions.size
+  require not is_hopeless(graph.level.value, graph.positions.key_at(at))
+  claim not is_hopeless(graph.level.value, graph.origin())
+  decreases at
+
+  if at > 0 {
+    link = graph.entrances[at][0]
+    hopeless_stays_hopeless(graph.level.value, graph.positions.key_at(link.from), link.move)
+    hope_reaches_origin(graph, link.from)
+  }
 }

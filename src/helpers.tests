@@ -1,6 +1,7 @@
 // Shorthand for the tests of several modules.
 import ./level { Direction, Level }
 import ./rules { Position, step }
+import ./survey { Budget, Survey }
 
 // Reads moves that are written like drops, as in ">>v<".
 pub fn moves(arrows: Str) -> List<Direction> {
@@ -14,4 +15,11 @@ pub fn position_after(level: Level, route: [Direction]) -> Position {
   }
 
   position
+}
+
+pub fn finished_survey(text: Str, budget: Budget = 10_000) -> Survey {
+  level = Level.parse(text)
+  var survey = Survey.new(Frozen.of(level), Position.start(level), budget)
+  while not survey.is_finished() { survey.advance(7) }
+  survey
 }

@@ -36,6 +36,7 @@ pub type Level {
   pub readonly start: Spot,
   pub readonly keys: List<Item>,
   pub readonly doors: List<Item>,
+  pub readonly has_gates: [Bool; 3],  // for each circuit
 }
 
 // Lines and columns count from 1, as a text editor's do.
@@ -84,7 +85,7 @@ pub fn is_comment(line: Str) -> Bool { line.starts_with(";") }
 
 pub fn Level.parse(text: Str) -> Level {
   var rows = List<List<Tile>>(), keys = List<Item>(), doors = List<Item>()
-  var start: Spot? = none
+  var start: Spot? = none, has_gates = [false; 3]
   for index, line in text.trim_prefix("\u{feff}").lines() {
     if is_comment(line) { continue }
 
@@ -94,6 +95,7 @@ pub fn Level.parse(text: Str) -> Level {
         else fail Mistake.not_a_tile(index + 1, column + 1, symbol)
       if tile is :key(key) { keys.push(key) }
       if tile is :door(door) { doors.push(door) }
+      if tile is :gate(circuit, _) { has_gates[circuit] = true }
       if symbol == '@' {
         if start is not none { fail Mistake.second_start(index + 1, column + 1) }
         start = Spot { column, row: rows.size }
@@ -107,7 +109,7 @@ pub fn Level.parse(text: Str) -> Level {
 
   found_start = start else fail Mistake.no_start
   if not rows.any(row => row.has(:exit)) { fail Mistake.no_exit }
-  Level { rows, start: found_start, keys, doors }
+  Level { rows, start: found_start, keys, doors, has_gates }
 }
 
 // Everything past the end of a row, or below the last one, is outside.

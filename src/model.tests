@@ -63,3 +63,28 @@ pub fn random_level(seed: u64) -> Text {
   rng.shuffle(edit cells)
   cells.chunks(5).map(row => row.utf8_lossy()).join("\n")
 }
+
+// Every game that can follow from this one, with the fewest moves that reach it.
+pub fn Game.continuations(self) -> List<(Game, Int)> {
+  var found: List<(Game, Int)> = [(self, 0)], at = 0
+  while at < found.size {
+    (game, distance) = found[at]
+    for next in Direction.all.filter_map(move => game.after(move)) {
+      if not found.any(((other, _)) => other == next) { found.push((next, distance + 1)) }
+    }
+
+    at += 1
+  }
+
+  found
+}
+
+pub fn Game.distance_to_exit(self) -> Int? {
+  @continuations().filter(((game, _)) => game.is_won()).map(((_, distance)) => distance).min()
+}
+
+pub fn Game.after_route(self, route: [Direction]) -> Game? {
+  var game = copy self
+  for move in route { game = try game.after(move) }
+  game
+}

@@ -69,7 +69,10 @@ pub fn step(level: Level, from: Position, move: Direction) -> Position? {
   var to = Position { ..from, spot: try from.spot.neighbor(move) }
   match from.tile(level, to.spot) {
     :key(item) | :door(item) => to.clear(item)
-    :switch(circuit) => to.is_flipped[circuit] = not to.is_flipped[circuit]
+    // A switch with no gates changes nothing, so it mustn't double the positions to explore.
+    :switch(circuit) => if level.has_gates[circuit] {
+      to.is_flipped[circuit] = not to.is_flipped[circuit]
+    }
     :outside | :wall | :floor | :exit | :gate(_, _) | :drop(_) => {}
   }
 
@@ -97,4 +100,31 @@ pub spec fn is_hopeless(level: Level, from: Position) -> Bool {
 
 pub spec fn leads_to_dead_end(level: Level, from: Position, route: [Direction]) -> Bool {
   replay(level, from, route) is some(end) and is_hopeless(level, end)
+}
+
+pub spec fn is_shortest_to_exit(level: Level, from: Position, route: [Direction]) -> Bool {
+  leads_to_exit(level, from, route) and every other: AnyRoute {
+    if other.moves.size < route.size { not leads_to_exit(level, from, other.moves) }
+  }
+}
+
+pub proof fn exit_is_not_hopeless(level: Level, position: Position) {
+  claim if is_at_exit(level, position) { not is_hopeless(level, position) }
+
+  stay = AnyRoute { moves: [] }
+  prove leads_to_exit(level, position, stay.moves) == is_at_exit(level, position)
+}
+
+pub proof fn hopeless_stays_hopeless(level: Level, from: Position, move: Direction) {
+  claim if is_hopeless(level, from) and step(level, from, move) is some(to) {
+    is_hopeless(level, to)
+  }
+
+  if is_hopeless(level, from) and step(level, from, move) is some(to) {
+    prove every route: AnyRoute { not leads_to_exit(level, to, route.moves) } by {
+      longer = AnyRoute { moves: [move] + route.moves }
+      prove not leads_to_exit(level, from, longer.moves)
+      prove longer.moves[1..] == route.moves
+    }
+  }
 }
