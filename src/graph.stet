@@ -23,6 +23,9 @@ pub type Graph {
       is_recorded(@level.value, @positions, @entrances, Link { from, move })
     }
   }
+  claim every links in @entrances {
+    every link in links { link.from < @explored }
+  }
   claim is_breadth_first(@entrances, @distances, @explored)
 
 spec fn links_are_legal(level: Level, positions: Set<Position>, entrances: [List<Link>]) -> Bool {
@@ -34,7 +37,7 @@ spec fn links_are_legal(level: Level, positions: Set<Position>, entrances: [List
   }
 }
 
-spec fn is_recorded(
+pub spec fn is_recorded(
   level: Level,
   positions: Set<Position>,
   entrances: [List<Link>],
@@ -111,6 +114,10 @@ pub fn Graph.explore_next(edit self) {
       if Int(way) < tried {
         is_recorded(@level.value, @positions, @entrances, Link { from, move: way })
       }
+    }
+
+    invariant every links in @entrances {
+      every link in links { link.from <= from }
     }
 
     invariant is_breadth_first(@entrances, @distances, from)
