@@ -27,8 +27,17 @@ pub type Survey {
     if @graph.is_exit(at) { @nearest_exit is some(exit) and exit <= at }
   }
 
+pub spec fn Survey.is_about(self, level: Level, position: Position) -> Bool {
+  @graph.level.value == level and @graph.origin() == position
+}
+
+// The whole budget is spent, and there are still positions to explore.
+pub spec fn Survey.has_run_out(self) -> Bool {
+  @graph.explored == @budget and @graph.positions.size > @budget
+}
+
 pub fn Survey.new(take level: Frozen<Level>, take origin: Position, budget: Budget) -> Survey {
-  claim result.graph.level == level and result.graph.origin() == origin and result.budget == budget
+  claim result.is_about(level.value, origin) and result.budget == budget
 
   Survey { graph: Graph.new(level, origin), budget }
 }
@@ -62,10 +71,7 @@ fn Survey.explore_next(edit self) {
 pub fn Survey.verdict(self) -> Verdict? {
   claim is_true_of(result, @graph.level.value, @graph.origin())
   claim if result == :hopeless { @graph.is_exhausted() }
-  claim if result == :unknown {
-    @graph.explored == @budget and @graph.positions.size > @budget
-  }
-
+  claim if result == :unknown { @has_run_out() }
   claim if @is_finished() { result is not none }
 
   if @nearest_exit is some(exit) {

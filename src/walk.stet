@@ -1,0 +1,179 @@
+// A walk through one version of a level, with all that has been found out along the way. An edited
+// level gets a new Walk, so no verdict can outlive the level that it's about.
+import ./dead_ends { DeadEnd, find_dead_end }
+import ./level { Direction, Level }
+import ./rules { Position, hopeless_stays_hopeless, is_hopeless, step }
+import ./survey { Budget, Survey, Verdict, is_true_of }
+
+// The verdict is none until the position has been judged, which a fast walker may not wait for.
+pub data Visit { position: Position, verdict: Verdict? = none }
+
+// A survey of an earlier position on the trail, to find the step that spoiled the level.
+type Probe { at: Size, survey: Survey }
+
+pub type Walk {
+  pub readonly level: Frozen<Level>,
+  pub readonly moves: List<Direction> = [],
+  // The start, and then the position after each move.
+  pub readonly trail: List<Visit>,
+  // These two are about the current position. The dead end is none until the survey has finished.
+  pub readonly survey: Survey,
+  pub readonly dead_end: DeadEnd? = none,
+  probe: Probe? = none,
+}
+  claim @trail.size == @moves.size + 1 and @trail[0].position == Position.start(@level.value)
+  claim every at, move in @moves {
+    step(@level.value, @trail[at].position, move) == @trail[at + 1].position
+  }
+  claim every visit in @trail { is_true_of(visit.verdict, @level.value, visit.position) }
+  claim @survey.is_about(@level.value, @trail[@moves.size].position)
+  claim if @trail[@moves.size].verdict == :unknown { @survey.has_run_out() }
+  claim if @dead_end is some(found) { found.holds_from(@level.value, @trail[@moves.size].position) }
+  claim if @probe is some(probe) {
+    probe.at < @moves.size and probe.survey.is_about(@level.value, @trail[probe.at].position)
+  }
+
+pub fn Walk.new(take level: Level, budget: Budget) -> Walk {
+  claim result.level.value == level and result.survey.budget == budget
+  claim result.moves.is_empty() and result.trail[0].verdict is none
+
+  start = Position.start(level)
+  frozen = Frozen.of(level)
+  Walk {
+    level: frozen,
+    trail: [Visit { position: start }],
+    survey: Survey.new(frozen, start, budget),
+  }
+}
+
+pub fn Walk.position(self) -> read Position { @trail[@moves.size].position }
+
+// Returns none while the current position is still being judged.
+pub fn Walk.lamp(self) -> Verdict? {
+  claim is_true_of(result, @level.value, @position())
+  claim if result == :unknown { @survey.has_run_out() }
+
+  @trail[@moves.size].verdict
+}
+
+// Makes a move, unless it's illegal.
+pub fn Walk.go(edit self, move: Direction) -> ignorable Bool {
+  claim result == (step(@level.value, (old self).position(), move) is not none)
+  claim @moves == if result { old @moves + [move] } else { old @moves }
+
+  position = step(@level.value, @position(), move) else return false
+  proof hopeless_stays_hopeless(@level.value, @position(), move)
+  verdict: Verdict? = if @lamp() == :hopeless { :hopeless } else { none }
+
+  @survey = Survey.new(@level, position, @survey.budget)
+  @dead_end = none
+  @trail.push(Visit { position, verdict })
+  @moves.push(move)
+  true
+}
+
+// Takes back all but the first `steps` moves.
+pub fn Walk.go_back_to(edit self, steps: Size) {
+  require steps <= @moves.size
+  claim @moves == (old @moves)[..steps]
+
+  @survey_from(steps, @survey.budget)
+}
+
+// Definite verdicts stand, since they don't depend on the budget.
+pub fn Walk.set_budget(edit self, budget: Budget) {
+  claim @survey.budget == budget and @moves == old @moves
+
+  for edit visit in @trail {
+    if visit.verdict == :unknown { visit.verdict = none }
+  }
+
+  @survey_from(@moves.size, budget)
+}
+
+fn Walk.survey_from(edit self, steps: Size, budget: Budget) {
+  require steps <= @moves.size
+
+  @moves.truncate(steps)
+  @trail.truncate(steps + 1)
+  if @trail[steps].verdict == :unknown { @trail[steps].verdict = none }
+  @survey = Survey.new(@level, @trail[steps].position, budget)
+  @dead_end = none
+  @probe = none
+}
+
+// When the level became impossible to finish. Steps count from 1.
+pub type Blame =
+  | searching
+  | from_the_start
+  | step(Size)
+  | step_or_earlier(Size)  // The position before this step is unknown.
+
+// Returns none unless some position on the trail is known to be hopeless.
+pub fn Walk.blame(self) -> Blame? {
+  claim if @lamp() == :hopeless { result is not none }
+  claim if result == :from_the_start { is_hopeless(@level.value, Position.start(@level.value)) }
+  claim if result is some(:step(number) | :step_or_earlier(number)) {
+    1 <= number <= @moves.size and is_hopeless(@level.value, @trail[number].position)
+  }
+
+  claim if result is some(:step(number)) {
+    not is_hopeless(@level.value, @trail[number - 1].position)
+  }
+
+  first = try @first_hopeless()
+  if first == 0 { return :from_the_start }
+  before = @trail[first - 1].verdict else return :searching
+  if before == :attainable { :step(first) } else { :step_or_earlier(first) }
+}
+
+fn Walk.first_hopeless(self) -> Size? { @trail.find_where(visit => visit.verdict == :hopeless) }
+
+// Goes back to just before the step that's to blame, if there is one.
+pub fn Walk.rewind(edit self) {
+  claim if (old self).blame() is some(:step(number)) {
+    @moves == (old @moves)[..number - 1] and not is_hopeless(@level.value, @position())
+  }
+
+  if @blame() is some(:step(number) | :step_or_earlier(number)) { @go_back_to(number - 1) }
+}
+
+pub fn Walk.is_exploring(self) -> Bool { @dead_end is none or @blame() == :searching }
+
+// Explores up to `effort` positions, from the current one until that's settled, and then from
+// earlier ones if there's a step to blame.
+pub fn Walk.explore(edit self, effort: Size) {
+  claim @moves == old @moves
+
+  if @dead_end is none {
+    @explore_ahead(effort)
+  } else if @blame() == :searching {
+    @explore_behind(effort)
+  }
+}
+
+fn Walk.explore_ahead(edit self, effort: Size) {
+  @survey.advance(effort)
+  if @trail[@moves.size].verdict is none { @trail[@moves.size].verdict = @survey.verdict() }
+  if @survey.is_finished() { @dead_end = find_dead_end(@survey.graph) }
+}
+
+fn Walk.explore_behind(edit self, effort: Size) {
+  var probe = @probe.take() else @next_probe() else return
+  probe.survey.advance(effort)
+  if probe.survey.verdict() is some(verdict) {
+    @trail[probe.at].verdict = verdict
+  } else {
+    @probe = probe
+  }
+}
+
+// Halves the run of unjudged positions that comes before the first hopeless one.
+fn Walk.next_probe(self) -> Probe? {
+  end = try @first_hopeless()
+  start = @trail[..end].find_last_where(visit => visit.verdict is not none).map(at => at + 1) else 0
+  if start == end { return none }
+
+  middle = (start + end) / 2
+  Probe { at: middle, survey: Survey.new(@level, @trail[middle].position, @survey.budget) }
+}

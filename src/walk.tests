@@ -1,0 +1,79 @@
+import random
+import ./helpers { moves }
+import ./model { Game, random_level }
+
+fn Walk.settle(edit self) {
+  while @is_exploring() { @explore(3) }
+}
+
+// Makes the moves too quickly for any but the last position to be judged as she passes.
+fn hurried_walk(text: Str, arrows: Str, budget: Budget = 10_000) -> Walk {
+  var walk = Walk.new(Level.parse(text), budget)
+  for move in moves(arrows) { walk.go(move) }
+  walk.settle()
+  walk
+}
+
+test "the lamp goes out at the step that spoils the level" {
+  expect hurried_walk("..A@aA*", "><").lamp() == :attainable
+  expect hurried_walk("..A@aA*", "><<").lamp() == :hopeless
+}
+
+test "an illegal move isn't a step" { expect hurried_walk("@.*", "<^>").moves == moves(">") }
+
+test "a rewind lands just before the step that's to blame" {
+  var walk = hurried_walk("..A@aA*", "><<<<>>")
+  expect walk.blame() == :step(3)
+  walk.rewind()
+  expect walk.moves == moves("><") and walk.lamp() == :attainable and walk.blame() is none
+}
+
+test "no step is blamed for a level that never had a solution" {
+  var walk = hurried_walk("@..A*", ">>")
+  walk.rewind()
+  expect walk.blame() == :from_the_start and walk.moves.size == 2
+}
+
+test "a step isn't blamed for certain while the position before it is unknown" {
+  var walk = hurried_walk("*@>...>..", ">>>>>>", budget: 3)
+  expect walk.blame() == :step_or_earlier(5)
+  walk.set_budget(100)
+  walk.settle()
+  expect walk.blame() == :step(1)
+}
+
+test "a larger budget settles an unknown, and a smaller one unsettles nothing" {
+  var walk = hurried_walk("@....*", "", budget: 2)
+  expect walk.lamp() == :unknown
+  for budget in [6, 1] {
+    walk.set_budget(budget)
+    walk.settle()
+    expect walk.lamp() == :attainable
+  }
+}
+
+test "the lamp and the blame agree with the plain model, however she hurries" (seed: u64) {
+  text = random_level(seed)
+  var walk = Walk.new(Level.parse(text), 10_000), rng = random.new(seed)
+  for _ in 0..40 {
+    match rng.below(10) {
+      0 => walk.go_back_to(max(walk.moves.size - 1, 0))
+      1 => walk.set_budget(1 + rng.below(20))
+      2 | 3 => walk.explore(rng.below(30))
+      else => walk.go(Direction.all[rng.below(4)])
+    }
+  }
+
+  walk.set_budget(10_000)
+  walk.settle()
+  is_lost = List.filled_by(walk.trail.size, steps => {
+    game = Game.new(text).after_route(walk.moves[..steps]) else panic("the walk isn't legal")
+    game.distance_to_exit() is none
+  })
+
+  match is_lost.find(true) {
+    none => expect walk.lamp() == :attainable and walk.blame() is none
+    some(0) => expect walk.lamp() == :hopeless and walk.blame() == :from_the_start
+    some(number) => expect walk.lamp() == :hopeless and walk.blame() == :step(number)
+  }
+}
