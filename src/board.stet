@@ -1,0 +1,91 @@
+// Draws a level's map. A tile is two columns wide, so that it looks square, and shows the symbol
+// that it's written with.
+import extra/tui { Color, Frame, Run, Style }
+import ./level { Level, Spot, Tile }
+import ./rules { Position }
+
+const tile_width = 2
+const key_colors: [Color; 5] = [:yellow, :cyan, :magenta, :numbered(208), :numbered(147)]
+const circuit_colors: [Color; 3] = [:numbered(39), :numbered(211), :numbered(150)]
+
+pub fn key_style(letter: u8) -> Style {
+  Style { color: key_colors[(Int(letter) - 'a').floor_mod(key_colors.size)], bold: true }
+}
+
+// Doors and closed gates are solid, like walls, which shows even without color.
+pub fn picture(tile: Tile) -> Run {
+  match tile {
+    :outside => Run { text: "  " }
+    :wall => Run { text: "██", style: Style { color: :numbered(242) } }
+    :floor => Run { text: "· ", style: Style { dim: true } }
+    :exit => Run { text: "**", style: Style { color: :green, bold: true } }
+    :key(key) => Run { text: "{Char(key.letter)} ", style: key_style(key.letter) }
+    :door(door) => Run {
+      text: "{Char(door.letter.upper_ascii())} ",
+      style: Style { ..key_style(door.letter), reverse: true },
+    }
+    :switch(circuit) => Run {
+      text: "{circuit + 1} ",
+      style: Style { color: circuit_colors[circuit], bold: true },
+    }
+    :gate(circuit, is_open) => Run {
+      text: if is_open { ["( ", "[ ", "\{ "][circuit] } else { ["))", "]]", "}}"][circuit] },
+      style: Style { color: circuit_colors[circuit], reverse: not is_open },
+    }
+    :drop(way) => Run { text: ["^^", "vv", "<<", ">>"][Int(way)], style: Style { bold: true } }
+  }
+}
+
+// The part of a map that's on the screen. This is where the map's top left corner falls in a frame.
+pub type Camera { column: Int, row: Int }
+
+// Centers a map of `size` tiles, or scrolls it to keep `focus` in view if it doesn't fit.
+pub fn Camera.new(frame: Frame, size: (Size, Size), focus: Spot) -> Camera {
+  Camera {
+    column: tile_width * offset(frame.columns / tile_width, size.0, focus.column),
+    row: offset(frame.rows, size.1, focus.row),
+  }
+}
+
+fn offset(room: Size, size: Size, focus: Size) -> Int {
+  claim if room > 0 and focus < size { 0 <= result + focus < room }
+
+  if size <= room { (room - size) / 2 } else { (room / 2 - focus).clamp(room - size, 0) }
+}
+
+pub fn Camera.cell(self, spot: Spot) -> (Int, Int) {
+  (@column + tile_width * spot.column, @row + spot.row)
+}
+
+pub fn Camera.put(self, edit frame: Frame, spot: Spot, run: Run) {
+  (column, row) = @cell(spot)
+  frame.put(column, row, run.text, run.style)
+}
+
+// Draws only what's in view, so a large level costs no more than a small one.
+pub fn Camera.fill(self, edit frame: Frame, picture_at: fn(Spot) -> Run) {
+  for row in max(-@row, 0)..frame.rows - @row {
+    for column in max(-@column / tile_width, 0)..(frame.columns - @column) / tile_width {
+      spot = Spot { column, row }
+      @put(edit frame, spot, picture_at(spot))
+    }
+  }
+}
+
+pub fn draw(edit frame: Frame, level: Level, position: Position, player_color: Color) {
+  width = level.rows.map(row => row.size).max() else 0
+  camera = Camera.new(frame, (width, level.rows.size), position.spot)
+  camera.fill(edit frame, spot => picture(position.tile(level, spot)))
+
+  // The player covers half of a tile, so the other half shows what she's standing on.
+  underfoot = picture(position.tile(level, position.spot))
+  camera.put(edit frame, position.spot, Run {
+    ..underfoot,
+    text: " {underfoot.text.first_bytes(1)}",
+  })
+
+  camera.put(edit frame, position.spot, Run {
+    text: "@",
+    style: Style { color: player_color, bold: true, reverse: true },
+  })
+}
