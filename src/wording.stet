@@ -1,0 +1,81 @@
+// What the tool says about a walk.
+import ./rules { Obstacle, is_at_exit }
+import ./walk { Walk }
+
+pub fn steps(count: Size) -> Text { count.with_noun("step", "steps") }
+
+pub fn obstacle(reason: Obstacle) -> Text {
+  match reason {
+    :finished => "You're out. Press u to step back in, or 0 to start again."
+    :wall => "There's no way through there."
+    :locked_door(letter) => "Door {Char(letter.upper_ascii())} needs key {Char(letter)}."
+    :closed_gate => "That gate is closed."
+    :one_way => "A drop only goes the way that it points."
+  }
+}
+
+// What a step did, if it did more than move. Steps count from 1.
+pub fn deed(walk: Walk, number: Size) -> Text? {
+  require 1 <= number < walk.trail.size
+
+  before = walk.trail[number - 1].position
+  match before.tile(walk.level.value, walk.trail[number].position.spot) {
+    :key(key) => "took key {Char(key.letter)}"
+    :door(door) => "unlocked door {Char(door.letter.upper_ascii())}"
+    :switch(circuit) => "flipped switch {circuit + 1}"
+    :drop(_) => "took a drop"
+    :exit => "reached the exit"
+    _ if walk.level.tile(before.spot) is :switch(circuit) => "left switch {circuit + 1}"
+    else => none
+  }
+}
+
+fn step_name(walk: Walk, number: Size) -> Text {
+  "step {number} ({walk.moves[number - 1].arrow} {deed(walk, number) else "walked on"})"
+}
+
+// Says what a rewind is about to do.
+pub fn rewind(walk: Walk) -> Text {
+  match walk.blame() else return "Nothing is known to be spoiled, so there's nothing to rewind." {
+    :searching => "Still looking for the step that spoiled it. Try again in a moment."
+    :from_the_start => "No step is to blame. The level can't be finished even from its start."
+    :step(number) => "Rewound to just before {step_name(walk, number)}, which spoiled it."
+    :step_or_earlier(number) =>
+      "Rewound to just before {step_name(walk, number)}. It may have been spoiled earlier."
+  }
+}
+
+pub fn situation(walk: Walk) -> Text {
+  if is_at_exit(walk.level.value, walk.position()) {
+    return "You reached the exit in {steps(walk.moves.size)}."
+  }
+
+  if walk.lamp() == :unknown { return "The budget ran out before an exit was found." }
+
+  match walk.blame() else return "" {
+    :searching => "Looking for the step that spoiled it…"
+    :from_the_start => "The level can't be finished even from its start."
+    :step(number) => "Spoiled by {step_name(walk, number)}. Press r to rewind."
+    :step_or_earlier(number) =>
+      "Spoiled by {step_name(walk, number)} or an earlier one. Press r to rewind."
+  }
+}
+
+pub fn exit_distance(walk: Walk) -> Text {
+  if walk.survey.distance_to_exit() is some(distance) { return distance_away(distance) }
+  if walk.lamp() == :hopeless { return "out of reach" }
+  if walk.survey.is_finished() { "not found in budget" } else { "…" }
+}
+
+pub fn dead_end_distance(walk: Walk) -> Text {
+  match walk.dead_end else return "…" {
+    :nearest(route) => distance_away(route.size)
+    :nearest_known(route) => "within {steps(route.size)}"
+    :nowhere => "none from here"
+    :unknown => "not found in budget"
+  }
+}
+
+fn distance_away(distance: Size) -> Text {
+  if distance == 0 { "here" } else { steps(distance) }
+}
