@@ -32,3 +32,12 @@ pub fn App.rewind(edit self) {
   @notice = wording.rewind(@walk)
   @walk.rewind()
 }
+
+pub fn App.double_budget(edit self) {
+  match @walk.survey.budget.checked_mul(2) {
+    some(doubled) => @walk.set_budget(doubled)
+    none => @notice = "The budget can't be any larger."
+  }
+}
+
+pub fn App.halve_budget(edit self) { @walk.set_budget(@walk.survey.budget.ceil_div(2)) }

@@ -1,6 +1,6 @@
 // What the screen shows, and what each key does.
 import extra/term_ui as ui
-import extra/tui { Color, Key, Style }
+import extra/tui { Color, Key, Run, Style }
 import ./app { App }
 import ./board
 import ./level { Direction }
@@ -19,24 +19,28 @@ const move_keys: List<(Direction, Key, Char)> = [
   (:right, :right, 'l'),
 ]
 
-data Light { name: Str, color: Color, bulb: [Str; 2] }
+data Light { name: Str, color: Color, mark: Str, bulb: [Str; 2] }
 
 table light(verdict: Verdict?) -> Light {
-  some(:attainable) => Light { name: "ATTAINABLE", color: :green, bulb: ["▄██▄", "▀██▀"] }
-  some(:hopeless)   => Light { name: "HOPELESS", color: :red, bulb: ["▀▄▄▀", "▄▀▀▄"] }
-  some(:unknown)    => Light { name: "UNKNOWN", color: :yellow, bulb: ["▄▀▀▄", "▀██▀"] }
-  none              => Light { name: "EXPLORING", color: :usual, bulb: ["▄▀▀▄", "▀▄▄▀"] }
+  some(:attainable) => Light { name: "ATTAINABLE", color: :green, mark: "✓", bulb: ["▄██▄", "▀██▀"] }
+  some(:hopeless)   => Light { name: "HOPELESS", color: :red, mark: "✗", bulb: ["▀▄▄▀", "▄▀▀▄"] }
+  some(:unknown)    => Light { name: "UNKNOWN", color: :yellow, mark: "?", bulb: ["▄▀▀▄", "▀██▀"] }
+  none              => Light { name: "EXPLORING", color: :usual, mark: "·", bulb: ["▄▀▀▄", "▀▄▄▀"] }
 }
 
 // This runs several times for each key or timer, so the state changes only inside a handler.
 pub fn show(edit app: App) {
   ui.row(height: :fill, () => {
     map_panel(app.file_name, app.walk)
-    ui.column(width: :fixed(sidebar_width), () => lamp_panel(app.walk))
+    ui.column(width: :fixed(sidebar_width), () => {
+      lamp_panel(app.walk)
+      keys_panel(app.walk)
+      steps_panel(app.walk)
+    })
   })
 
   status(if app.notice.is_empty() { wording.situation(app.walk) } else { app.notice })
-  ui.label(" ←↑↓→ walk  u undo  r rewind  q quit", style: Style { dim: true })
+  ui.label(" ←↑↓→ walk  u undo  r rewind  +/- budget  q quit", style: Style { dim: true })
 
   walking_keys(edit app)
   if app.walk.is_exploring() and ui.every("explore", 1ms) { app.walk.explore(effort) }
@@ -50,6 +54,8 @@ fn walking_keys(edit app: App) {
   on_keys(edit app, [:char('u'), :backspace], (edit it) => it.undo())
   on_keys(edit app, [:char('r')], (edit it) => it.rewind())
   on_keys(edit app, [:char('0'), :home], (edit it) => it.walk.go_back_to(0))
+  on_keys(edit app, [:char('+'), :char('=')], (edit it) => it.double_budget())
+  on_keys(edit app, [:char('-')], (edit it) => it.halve_budget())
   if ui.is_pressed(:char('q')) { ui.quit() }
 }
 
@@ -85,4 +91,54 @@ fn lamp_panel(walk: Walk) {
     ui.label("Explored  {walk.survey.graph.explored.with_commas()}")
     ui.label("Budget    {walk.survey.budget.with_commas()}")
   })
+}
+
+fn keys_panel(walk: Walk) {
+  var runs = List<Run>()
+  for letter in Set.of(walk.level.keys.map(key => key.letter)).keys().sorted() {
+    held = walk.position().keys_held(walk.level.value, letter)
+    if held > 0 {
+      runs.push(Run { text: "{Char(letter)}×{held} ", style: board.key_style(letter) })
+    }
+  }
+
+  if runs.is_empty() { runs.push(Run { text: "none", style: Style { dim: true } }) }
+  ui.panel("Keys held", padding: (1, 0), () => ui.styled_text(runs))
+}
+
+// Lists the latest step, and before it those that did something or changed the lamp.
+fn steps_panel(walk: Walk) {
+  ui.panel("Steps", height: :fill, padding: (1, 0), () => ui.with_size((_, rows) => {
+    var numbers = List<Size>()
+    for number in reverse 0..walk.trail.size {
+      if numbers.size == rows { break }
+      if is_notable(walk, number) { numbers.push(number) }
+    }
+
+    for number in reverse numbers { step_row(walk, number) }
+  }))
+}
+
+fn is_notable(walk: Walk, number: Size) -> Bool {
+  number == 0
+    or number == walk.moves.size
+    or wording.deed(walk, number) is not none
+    or (walk.trail[number].verdict is some(verdict) and walk.trail[number - 1].verdict != verdict)
+}
+
+fn step_row(walk: Walk, number: Size) {
+  lamp = light(walk.trail[number].verdict)
+  what: Text = if number == 0 {
+    "start"
+  } else {
+    "{walk.moves[number - 1].arrow} {wording.deed(walk, number) else ""}"
+  }
+
+  ui.styled_text(
+    [
+      Run { text: lamp.mark, style: Style { color: lamp.color } },
+      Run { text: " {"{number}".pad_start(3)} {what}" },
+    ],
+    wraps: false,
+  )
 }

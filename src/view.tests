@@ -58,3 +58,20 @@ test "the lamp says unknown when the budget runs out" {
   expect screen.wait().contains(each("UNKNOWN", "The budget ran out"))
   expect screen.press("r").contains("nothing to rewind")
 }
+
+test "+ and - change the budget, within the numbers that it can be" {
+  var screen = Screen.new("@....#*", budget: 4)
+  expect screen.press("+").contains(each("HOPELESS", "Budget    8 "))
+  expect screen.press("-----").contains("Budget    1 ")
+  expect screen.press("+".repeat(64)).contains("can't be any larger")
+}
+
+test "the sidebar shows the keys that she holds, and the steps that mattered" {
+  var screen = Screen.new("@aab.A>..\n*")
+  screen.wait()
+  text = screen.press("llllllll")
+  expect text.contains(
+    each("a×1 b×1", "✓   0 start", "✓   5 → unlocked door A", "✗   6 → took a drop", "✗   8 →")
+  )
+  expect not text.contains("4 →")
+}

@@ -50,7 +50,9 @@ pub fn situation(walk: Walk) -> Text {
     return "You reached the exit in {steps(walk.moves.size)}."
   }
 
-  if walk.lamp() == :unknown { return "The budget ran out before an exit was found." }
+  if walk.lamp() == :unknown {
+    return "The budget ran out before an exit was found. Press + to double it."
+  }
 
   match walk.blame() else return "" {
     :searching => "Looking for the step that spoiled it…"
