@@ -75,3 +75,20 @@ test "the sidebar shows the keys that she holds, and the steps that mattered" {
   )
   expect not text.contains("4 →")
 }
+
+const crypt: [u8] = embed "../levels/crypt.txt"
+const cloister: [u8] = embed "../levels/cloister.txt"
+const treasury: [u8] = embed "../levels/treasury.txt"
+
+test "the sample levels are what their comments say" {
+  var screen = Screen.new(crypt.utf8_lossy(), budget: 200_000)
+  expect screen.wait().contains("ATTAINABLE") and screen.wait().contains("Dead end  11 steps")
+
+  screen = Screen.new(cloister.utf8_lossy(), budget: 200_000)
+  expect screen.wait().contains("Dead end  none from here")
+
+  screen = Screen.new(treasury.utf8_lossy(), budget: 200_000)
+  expect screen.wait().contains("UNKNOWN")
+  screen.press("lllllllkkhhhhhhhhhhhhhhhh")
+  expect screen.wait().contains("ATTAINABLE")
+}
