@@ -24,6 +24,10 @@ pub fn App.go(edit self, move: Direction) {
   }
 }
 
+pub fn App.follow_guide(edit self) {
+  if @walk.guide.route().first() is some(move) { @go(move) }
+}
+
 pub fn App.undo(edit self) {
   if @walk.moves.size > 0 { @walk.go_back_to(@walk.moves.size - 1) }
 }

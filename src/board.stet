@@ -1,12 +1,13 @@
 // Draws a level's map. A tile is two columns wide, so that it looks square, and shows the symbol
 // that it's written with.
 import extra/tui { Color, Frame, Run, Style }
-import ./level { Level, Spot, Tile }
+import ./level { Direction, Level, Spot, Tile }
 import ./rules { Position }
 
 const tile_width = 2
-const key_colors: [Color; 5] = [:yellow, :cyan, :magenta, :numbered(208), :numbered(147)]
+const key_colors: [Color; 5] = [:yellow, :magenta, :numbered(79), :numbered(208), :numbered(147)]
 const circuit_colors: [Color; 3] = [:numbered(39), :numbered(211), :numbered(150)]
+pub const route_style = Style { color: :cyan, bold: true }
 
 pub fn key_style(letter: u8) -> Style {
   Style { color: key_colors[(Int(letter) - 'a').floor_mod(key_colors.size)], bold: true }
@@ -72,10 +73,17 @@ pub fn Camera.fill(self, edit frame: Frame, picture_at: fn(Spot) -> Run) {
   }
 }
 
-pub fn draw(edit frame: Frame, level: Level, position: Position, player_color: Color) {
+pub fn draw(
+  edit frame: Frame,
+  level: Level,
+  position: Position,
+  player_color: Color,
+  route: [Direction] = [],
+) {
   width = level.rows.map(row => row.size).max() else 0
   camera = Camera.new(frame, (width, level.rows.size), position.spot)
   camera.fill(edit frame, spot => picture(position.tile(level, spot)))
+  draw_route(edit frame, camera, level, position, route)
 
   // The player covers half of a tile, so the other half shows what she's standing on.
   underfoot = picture(position.tile(level, position.spot))
@@ -88,4 +96,19 @@ pub fn draw(edit frame: Frame, level: Level, position: Position, player_color: C
     text: "@",
     style: Style { color: player_color, bold: true, reverse: true },
   })
+}
+
+// Marks each tile with the way to leave it. The marks stop where the route first crosses itself,
+// since they'd be ambiguous from there on.
+fn draw_route(edit frame: Frame, camera: Camera, level: Level, from: Position, route: [Direction]) {
+  var spot = from.spot, visited = Set.of([spot])
+  for index, move in route {
+    spot = spot.neighbor(move) else panic("a suggested route stays on the map")
+    if not visited.add(spot) { return }
+
+    // The mark goes beside the symbol of a tile that has one.
+    (column, row) = camera.cell(spot)
+    shift = if from.tile(level, spot) == :floor { 0 } else { 1 }
+    frame.put(column + shift, row, route.get(index + 1)?.arrow else "◆", route_style)
+  }
 }

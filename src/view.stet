@@ -39,8 +39,10 @@ pub fn show(edit app: App) {
     })
   })
 
-  status(if app.notice.is_empty() { wording.situation(app.walk) } else { app.notice })
-  ui.label(" ←↑↓→ walk  u undo  r rewind  +/- budget  q quit", style: Style { dim: true })
+  status(app.notice, () => walk_status(app.walk))
+  ui.label(" ←↑↓→ walk  u undo  r rewind  d dead end  x exit  +/- budget  q quit", style: Style {
+    dim: true,
+  })
 
   walking_keys(edit app)
   if app.walk.is_exploring() and ui.every("explore", 1ms) { app.walk.explore(effort) }
@@ -54,6 +56,10 @@ fn walking_keys(edit app: App) {
   on_keys(edit app, [:char('u'), :backspace], (edit it) => it.undo())
   on_keys(edit app, [:char('r')], (edit it) => it.rewind())
   on_keys(edit app, [:char('0'), :home], (edit it) => it.walk.go_back_to(0))
+  on_keys(edit app, [:char('d')], (edit it) => it.walk.lead_to(:dead_end))
+  on_keys(edit app, [:char('x')], (edit it) => it.walk.lead_to(:exit))
+  on_keys(edit app, [:char(' ')], (edit it) => it.follow_guide())
+  on_keys(edit app, [:escape], (edit it) => it.walk.dismiss_guide())
   on_keys(edit app, [:char('+'), :char('=')], (edit it) => it.double_budget())
   on_keys(edit app, [:char('-')], (edit it) => it.halve_budget())
   if ui.is_pressed(:char('q')) { ui.quit() }
@@ -70,13 +76,35 @@ fn on_keys(edit app: App, keys: [Key], action: fn(edit App)) {
   }
 }
 
-fn status(message: Str) {
-  ui.column(height: :fixed(2), padding: (1, 0), () => ui.text(message))
+// A notice takes the place of the usual status.
+fn status(notice: Str, usual: fn()) {
+  ui.column(height: :fixed(2), padding: (1, 0), () => if notice.is_empty() {
+    usual()
+  } else {
+    ui.text(notice)
+  })
+}
+
+fn walk_status(walk: Walk) {
+  message = wording.guidance(walk) else wording.situation(walk)
+  route = walk.guide.route()
+  if route.is_empty() { return ui.text(message) }
+
+  ui.label(message)
+  ui.with_size((columns, _) => {
+    ui.label(route.first_items(columns).map(move => move.arrow).join(" "), style: board.route_style)
+  })
 }
 
 fn map_panel(title: Str, walk: Walk) {
   ui.panel(title, width: :fill, () => ui.canvas((edit frame) => {
-    board.draw(edit frame, walk.level.value, walk.position(), light(walk.lamp()).color)
+    board.draw(
+      edit frame,
+      walk.level.value,
+      walk.position(),
+      light(walk.lamp()).color,
+      walk.guide.route(),
+    )
   }))
 }
 

@@ -1,4 +1,5 @@
 // A Session runs the view with no terminal.
+import ./model { Game, random_level }
 import ./survey { Budget }
 
 type Screen { app: App, session: ui.Session }
@@ -91,4 +92,42 @@ test "the sample levels are what their comments say" {
   expect screen.wait().contains("UNKNOWN")
   screen.press("lllllllkkhhhhhhhhhhhhhhhh")
   expect screen.wait().contains("ATTAINABLE")
+}
+
+test "d shows the route into a dead end, and Space follows it to its end" {
+  var screen = Screen.new("..<..@*")
+  expect screen.press("d")
+    .contains(each("Shortest route to a dead end: 3 steps.", "\n ← ← ←", "· · <◆← ← @ **"))
+  expect screen.press(" h").contains(each("ATTAINABLE", "dead end: 1 step."))
+  expect screen.press("   ").contains(each("HOPELESS", "Spoiled by step 3", "· · @<· · · **"))
+}
+
+test "straying from a route plans a new one, and Esc dismisses it" {
+  var screen = Screen.new("<.@.*")
+  expect screen.press("x").contains("Shortest route to the exit: 2 steps.")
+  expect screen.press("h").contains("Shortest route to the exit: 3 steps.")
+  expect not screen.press("\x1b").contains("route")
+  expect screen.press("xh").contains("No route reaches the exit. Spoiled by step 2")
+}
+
+test "the guide tells a level with no dead end from one that's too large to be sure of" {
+  var screen = Screen.new("*@...", budget: 4)
+  expect screen.press("d").contains("The budget ran out before a route to a dead end was found.")
+  expect screen.press("+d").contains("There's no dead end.")
+
+  screen = Screen.new("####*\n##<.@>..........", budget: 8)
+  expect screen.press("d").contains("2 steps, maybe not the shortest")
+}
+
+test "the arrows on the screen replay in the plain model, key for key" (seed: u64) {
+  text = random_level(seed)
+  var screen = Screen.new(text)
+  for key in ["d", "x"] {
+    line = screen.press(key).lines()[22]
+    route = line.words().filter_map(word => Direction.all.first_where(move => move.arrow == word))
+    if route.is_empty() { continue }
+
+    end = Game.new(text).after_route(route) else panic("the route has an illegal move")
+    expect end.distance_to_exit() == if key == "x" { 0 } else { none }
+  }
 }

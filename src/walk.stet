@@ -1,6 +1,7 @@
 // A walk through one version of a level, with all that has been found out along the way. An edited
 // level gets a new Walk, so no verdict can outlive the level that it's about.
 import ./dead_ends { DeadEnd, find_dead_end }
+import ./guide { Goal, Guide, guide_keeps_up, plan }
 import ./level { Direction, Level }
 import ./rules { Position, hopeless_stays_hopeless, is_hopeless, step }
 import ./survey { Budget, Survey, Verdict, is_true_of }
@@ -16,9 +17,10 @@ pub type Walk {
   pub readonly moves: List<Direction> = [],
   // The start, and then the position after each move.
   pub readonly trail: List<Visit>,
-  // These two are about the current position. The dead end is none until the survey has finished.
+  // These three are about the current position. The dead end is none until the survey has finished.
   pub readonly survey: Survey,
   pub readonly dead_end: DeadEnd? = none,
+  pub readonly guide: Guide = :off,
   probe: Probe? = none,
 }
   claim @trail.size == @moves.size + 1 and @trail[0].position == Position.start(@level.value)
@@ -29,6 +31,7 @@ pub type Walk {
   claim @survey.is_about(@level.value, @trail[@moves.size].position)
   claim if @trail[@moves.size].verdict == :unknown { @survey.has_run_out() }
   claim if @dead_end is some(found) { found.holds_from(@level.value, @trail[@moves.size].position) }
+  claim @guide.holds_from(@level.value, @trail[@moves.size].position)
   claim if @probe is some(probe) {
     probe.at < @moves.size and probe.survey.is_about(@level.value, @trail[probe.at].position)
   }
@@ -63,10 +66,12 @@ pub fn Walk.go(edit self, move: Direction) -> ignorable Bool {
 
   position = step(@level.value, @position(), move) else return false
   proof hopeless_stays_hopeless(@level.value, @position(), move)
+  proof guide_keeps_up(@guide, @level.value, @position(), move)
   verdict: Verdict? = if @lamp() == :hopeless { :hopeless } else { none }
 
   @survey = Survey.new(@level, position, @survey.budget)
   @dead_end = none
+  @guide = @guide.after(move)
   @trail.push(Visit { position, verdict })
   @moves.push(move)
   true
@@ -99,8 +104,13 @@ fn Walk.survey_from(edit self, steps: Size, budget: Budget) {
   if @trail[steps].verdict == :unknown { @trail[steps].verdict = none }
   @survey = Survey.new(@level, @trail[steps].position, budget)
   @dead_end = none
+  @guide = :off
   @probe = none
 }
+
+pub fn Walk.lead_to(edit self, goal: Goal) { @guide = plan(goal, @survey, @dead_end) }
+
+pub fn Walk.dismiss_guide(edit self) { @guide = :off }
 
 // When the level became impossible to finish. Steps count from 1.
 pub type Blame =
@@ -156,6 +166,7 @@ fn Walk.explore_ahead(edit self, effort: Size) {
   @survey.advance(effort)
   if @trail[@moves.size].verdict is none { @trail[@moves.size].verdict = @survey.verdict() }
   if @survey.is_finished() { @dead_end = find_dead_end(@survey.graph) }
+  if @guide is :planning(goal) { @lead_to(goal) }
 }
 
 fn Walk.explore_behind(edit self, effort: Size) {

@@ -1,4 +1,5 @@
 // What the tool says about a walk.
+import ./guide { Goal }
 import ./rules { Obstacle, is_at_exit }
 import ./walk { Walk }
 
@@ -61,6 +62,26 @@ pub fn situation(walk: Walk) -> Text {
     :step_or_earlier(number) =>
       "Spoiled by {step_name(walk, number)} or an earlier one. Press r to rewind."
   }
+}
+
+// Returns none if the guide has nothing to say, as when she has arrived.
+pub fn guidance(walk: Walk) -> Text? {
+  match walk.guide {
+    :off | :leading(_, [], _) => none
+    :planning(goal) => "Looking for a route to {goal_name(goal)}…"
+    :leading(goal, route, true) =>
+      "Shortest route to {goal_name(goal)}: {steps(route.size)}. Space takes the next."
+    :leading(goal, route, false) => "A route to {goal_name(goal)}: {steps(route.size)}, maybe not the shortest. Space takes the next."
+    :no_route(:exit) if walk.lamp() == :hopeless => "No route reaches the exit. {situation(walk)}"
+    :no_route(:dead_end) if walk.dead_end == :nowhere =>
+      "There's no dead end. Whatever you do from here, the exit stays attainable."
+    :no_route(goal) => "The budget ran out before a route to {goal_name(goal)} was found."
+  }
+}
+
+table goal_name(goal: Goal) -> Str {
+  :exit     => "the exit"
+  :dead_end => "a dead end"
 }
 
 pub fn exit_distance(walk: Walk) -> Text {

@@ -1,0 +1,81 @@
+// Leads the designer along a route, one step at a time.
+import ./dead_ends { DeadEnd }
+import ./level { Direction, Level }
+import ./rules { AnyRoute, Position, leads_to_dead_end, leads_to_exit, step }
+import ./survey { Survey }
+
+pub type Goal = exit | dead_end
+
+pub type Guide =
+  | off
+  | planning(Goal)
+  | leading(Goal, route: List<Direction>, is_shortest: Bool)  // The route is what's left to walk.
+  | no_route(Goal)
+
+pub spec fn leads_to(goal: Goal, level: Level, from: Position, route: [Direction]) -> Bool {
+  match goal {
+    :exit => leads_to_exit(level, from, route)
+    :dead_end => leads_to_dead_end(level, from, route)
+  }
+}
+
+pub spec fn Guide.holds_from(self, level: Level, from: Position) -> Bool {
+  if self is :leading(goal, route, is_shortest) {
+    leads_to(goal, level, from, route) and every other: AnyRoute {
+      if is_shortest and other.moves.size < route.size {
+        not leads_to(goal, level, from, other.moves)
+      }
+    }
+  }
+}
+
+// Picks a route from what's known so far, or keeps planning if it's too early.
+pub fn plan(goal: Goal, survey: Survey, dead_end: DeadEnd?) -> Guide {
+  proved require if dead_end is some(found) {
+    found.holds_from(survey.graph.level.value, survey.graph.origin())
+  }
+
+  claim result.holds_from(survey.graph.level.value, survey.graph.origin())
+
+  match goal {
+    :exit => match survey.route_to_exit() {
+      some(route) => :leading(goal, route, true)
+      none => if survey.is_finished() { :no_route(goal) } else { :planning(goal) }
+    }
+    :dead_end => match dead_end {
+      some(:nearest(route)) => :leading(goal, route, true)
+      some(:nearest_known(route)) => :leading(goal, route, false)
+      some(:nowhere | :unknown) => :no_route(goal)
+      none => :planning(goal)
+    }
+  }
+}
+
+pub fn Guide.route(self) -> [Direction] {
+  if self is :leading(_, route, _) { route } else { [] }
+}
+
+// A move that strays from the route calls for a new one. A move past its end dismisses the guide.
+pub fn Guide.after(self, move: Direction) -> Guide {
+  match self {
+    :off | :no_route(_) | :leading(_, [], _) => :off
+    :leading(goal, route, is_shortest) if route[0] == move =>
+      :leading(goal, route[1..], is_shortest)
+    :leading(goal, _, _) | :planning(goal) => :planning(goal)
+  }
+}
+
+pub proof fn guide_keeps_up(guide: Guide, level: Level, from: Position, move: Direction) {
+  require guide.holds_from(level, from)
+  claim if step(level, from, move) is some(to) { guide.after(move).holds_from(level, to) }
+
+  if guide is :leading(goal, route, true) and step(level, from, move) is some(to) {
+    prove every other: AnyRoute {
+      if other.moves.size < route.size - 1 { not leads_to(goal, level, to, other.moves) }
+    } by {
+      longer = AnyRoute { moves: [move] + other.moves }
+      prove not leads_to(goal, level, from, longer.moves)
+      prove longer.moves[1..] == other.moves
+    }
+  }
+}
