@@ -1,47 +1,135 @@
 // The state of the interface, and what the designer can do to it. There are no ports here.
+import ./guide { Goal }
 import ./level { Direction, Level }
 import ./rules { obstacle }
 import ./survey { Budget }
 import ./walk { Walk }
 import ./wording
 
-pub data App {
-  file_name: Text,
-  walk: Walk,
-  // A reply to the last key, which the next key clears.
-  notice: Text = "",
+// All that's kept of a walk when the level changes. It has no room for a verdict or a route.
+pub data Bookmark { moves: List<Direction>, budget: Budget }
+
+pub type Stage = walking(Walk) | no_level(problem: Text, Bookmark)
+
+pub type App {
+  pub readonly file_name: Text,
+  // The level's text as it was last read, or none if the file couldn't be read.
+  pub readonly source: Text? = none,
+  pub readonly stage: Stage,
+  // A reply to the last key or edit, which the next key clears.
+  pub notice: Text = "",
+}
+  // A Walk's verdicts are true of its own level, so this makes them true of the latest text.
+  claim if @stage is :walking(walk) { @source is some(text) and level_in(text) == walk.level.value }
+
+fn level_in(text: Str) -> Level? {
+  Level.parse(text) catch _ { none }
 }
 
 pub fn App.new(file_name: Str, source: Str, budget: Budget) -> App {
-  App { file_name, walk: Walk.new(Level.parse(source), budget) }
+  App { file_name, source, stage: Stage.new(source, Bookmark { moves: [], budget }) }
 }
 
-pub fn App.go(edit self, move: Direction) {
-  if obstacle(@walk.level.value, @walk.position(), move) is some(reason) {
-    @notice = wording.obstacle(reason)
+// Retraces the bookmark's moves for as long as they're legal in this level.
+fn Stage.new(source: Str, bookmark: Bookmark) -> Stage {
+  claim (result is :walking(_)) == (level_in(source) is not none)
+  claim if result is :walking(walk) { level_in(source) == walk.level.value and walk.is_unjudged() }
+
+  level = Level.parse(source) catch mistake { return :no_level(mistake.message(), bookmark) }
+  var walk = Walk.new(level, bookmark.budget)
+  for move in bookmark.moves {
+    invariant level_in(source) == walk.level.value and walk.is_unjudged()
+
+    if not walk.go(move) { break }
+  }
+
+  :walking(walk)
+}
+
+fn Stage.bookmark(self) -> Bookmark {
+  match self {
+    :walking(walk) => Bookmark { moves: copy walk.moves, budget: walk.survey.budget }
+    :no_level(_, bookmark) => bookmark
+  }
+}
+
+// Takes in the level's latest text. Any change to it discards every verdict and route.
+pub fn App.load(edit self, source: Str) {
+  claim @source == source
+  claim if old @source != source and @stage is :walking(walk) { walk.is_unjudged() }
+
+  if @source == source { return }
+  bookmark = @stage.bookmark()
+  @source = source
+  @stage = Stage.new(source, bookmark)
+  @notice = if @stage is :walking(walk) {
+    wording.reloaded(walk.moves.size, bookmark.moves.size)
   } else {
-    @walk.go(move)
+    ""
   }
 }
 
-pub fn App.follow_guide(edit self) {
-  if @walk.guide.route().first() is some(move) { @go(move) }
+// The file may hold anything by now, so the verdicts go.
+pub fn App.lose_file(edit self, problem: Str) {
+  @stage = :no_level(problem, @stage.bookmark())
+  @source = none
+  @notice.clear()
 }
 
-pub fn App.undo(edit self) {
-  if @walk.moves.size > 0 { @walk.go_back_to(@walk.moves.size - 1) }
+pub fn App.is_exploring(self) -> Bool { @stage is :walking(walk) and walk.is_exploring() }
+
+// How many positions are explored between looks at the keyboard. This takes a few milliseconds.
+const effort = 10_000
+
+pub fn App.explore(edit self) {
+  if edit @stage is :walking(walk) { walk.explore(effort) }
 }
 
-pub fn App.rewind(edit self) {
-  @notice = wording.rewind(@walk)
-  @walk.rewind()
+pub type Command =
+  | go(Direction)
+  | undo
+  | rewind
+  | restart
+  | lead_to(Goal)
+  | follow_guide
+  | dismiss_guide
+  | double_budget
+  | halve_budget
+
+pub fn App.obey(edit self, command: Command) {
+  if edit @stage is :walking(walk) { @notice = obey(edit walk, command) else "" }
+
+  // A small level's lamp changes in the same frame as the step.
+  @explore()
 }
 
-pub fn App.double_budget(edit self) {
-  match @walk.survey.budget.checked_mul(2) {
-    some(doubled) => @walk.set_budget(doubled)
-    none => @notice = "The budget can't be any larger."
+// Returns a notice, if there's something to say.
+fn obey(edit walk: Walk, command: Command) -> Text? {
+  claim walk.level == old walk.level
+
+  match command {
+    :go(move) => {
+      if obstacle(walk.level.value, walk.position(), move) is some(reason) {
+        return wording.obstacle(reason)
+      }
+
+      walk.go(move)
+    }
+    :undo => if walk.moves.size > 0 { walk.go_back_to(walk.moves.size - 1) }
+    :rewind => {
+      notice = wording.rewind(walk)
+      walk.rewind()
+      return notice
+    }
+    :restart => walk.go_back_to(0)
+    :lead_to(goal) => walk.lead_to(goal)
+    :follow_guide => if walk.guide.route().first() is some(move) { walk.go(move) }
+    :dismiss_guide => walk.dismiss_guide()
+    :double_budget => walk.set_budget(
+      walk.survey.budget.checked_mul(2) else return "The budget can't be any larger."
+    )
+    :halve_budget => walk.set_budget(walk.survey.budget.ceil_div(2))
   }
-}
 
-pub fn App.halve_budget(edit self) { @walk.set_budget(@walk.survey.budget.ceil_div(2)) }
+  none
+}

@@ -4,10 +4,10 @@
 import cli
 import io
 import screen_io { ScreenIo }
-import system
 import terminal
 import extra/term_ui as ui
 import ./app { App }
+import ./level_file
 import ./survey { Budget }
 import ./view
 
@@ -21,14 +21,18 @@ Options is cli.Cli { level as "LEVEL", budget as "-b --budget" }
 
 // How long the program has to finish after a signal such as SIGTERM.
 const time_to_stop = 5s
+const reload_period = 250ms
 
 // Takes over the terminal, runs the view until it ends, and then puts the terminal back.
-fn run_on_screen(edit app: App) -> ui.Ending {
+fn run_on_screen(edit app: App, path: Path) -> ui.Ending {
   (ending, received) = terminal.full_screen(time_to_stop, screen => with ScreenIo = screen.io() {
     // `ui.run` would copy every explored position twice for each event.
     ui.run_without_undo(
       ui.Options { uses_mouse: false, uses_alt: false },
-      (edit provider) => with ui.View = edit provider { view.show(edit app) },
+      (edit provider) => with ui.View = edit provider {
+        view.show(edit app)
+        if ui.every("reload", reload_period) { level_file.reload(edit app, path) }
+      },
     )
   })
 
@@ -39,12 +43,10 @@ fn run_on_screen(edit app: App) -> ui.Ending {
 
 fn main() -> u8 {
   options = cli.read<Options>("walk") catch e { return cli.report(e) }
-  source = io.read_text(options.level.path()) catch e { return io.report(1, "walk: {e}") }
-  var app = App.new(options.level.text(), source, options.budget) catch mistake {
-    return io.report(1, "walk: {system.unquoted_line(mistake.message())}")
-  }
-
-  ending = run_on_screen(edit app) catch e {
+  path = options.level.path()
+  source = level_file.read_source(path) catch e { return io.report(1, "walk: {e}") }
+  var app = App.new(options.level.text(), source, options.budget)
+  ending = run_on_screen(edit app, path) catch e {
     return io.report(1, "walk: can't use the terminal: {e}")
   }
 

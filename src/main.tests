@@ -1,6 +1,7 @@
 // These tests run the real main on a fake terminal. Time is simulated, so waiting takes no time.
 import sockets { FakeSignals }
 import system { FakeDisk, FakeEnv, FakeLog, FakeStdin, FakeStdout }
+import tasks
 import unix { FakeTerminal }
 
 fn disk_with_level() -> FakeDisk {
@@ -52,4 +53,19 @@ test "it says so if the level can't be read" {
 test "a budget has to be positive" {
   Env.arguments = ["level.txt", "--budget", "0"]
   expect main() == 2
+}
+
+test "an edit by another program is noticed" {
+  run_as_written()
+  Stdin.after(2s, "q")
+  (edited, expected) = each((".<@#*\n", "HOPELESS"), (".<@..\n", "needs an exit"))
+  (code, _) = tasks.all(
+    () => main(),
+    () => {
+      _ = tasks.sleep(1s)
+      expect Stdout.out.contains("ATTAINABLE") and not Stdout.out.contains(expected)
+      Fs.files["level.txt"] = copy edited.bytes
+    },
+  )
+  expect code == 0 and Stdout.out.contains(expected)
 }

@@ -1,22 +1,33 @@
 // What the screen shows, and what each key does.
 import extra/term_ui as ui
 import extra/tui { Color, Key, Run, Style }
-import ./app { App }
+import ./app { App, Command }
 import ./board
-import ./level { Direction }
 import ./survey { Verdict }
 import ./walk { Walk }
 import ./wording
 
-// How many positions are explored between looks at the keyboard. This takes a few milliseconds.
-const effort = 10_000
 const sidebar_width = 34
 
-const move_keys: List<(Direction, Key, Char)> = [
-  (:up, :up, 'k'),
-  (:down, :down, 'j'),
-  (:left, :left, 'h'),
-  (:right, :right, 'l'),
+const bindings: List<(Key, Command)> = [
+  (:up, :go(:up)),
+  (:char('k'), :go(:up)),
+  (:down, :go(:down)),
+  (:char('j'), :go(:down)),
+  (:left, :go(:left)),
+  (:char('h'), :go(:left)),
+  (:right, :go(:right)),
+  (:char('l'), :go(:right)),
+  (:char('u'), :undo),
+  (:backspace, :undo),
+  (:char('r'), :rewind),
+  (:char('0'), :restart),
+  (:char('d'), :lead_to(:dead_end)),
+  (:char('x'), :lead_to(:exit)),
+  (:char(' '), :follow_guide),
+  (:escape, :dismiss_guide),
+  (:char('+'), :double_budget),
+  (:char('-'), :halve_budget),
 ]
 
 data Light { name: Str, color: Color, mark: Str, bulb: [Str; 2] }
@@ -30,51 +41,44 @@ table light(verdict: Verdict?) -> Light {
 
 // This runs several times for each key or timer, so the state changes only inside a handler.
 pub fn show(edit app: App) {
+  match app.stage {
+    :walking(walk) => walking_screen(app, walk)
+    :no_level(problem, _) => problem_screen(app, problem)
+  }
+
+  for (key, command) in bindings {
+    if ui.is_pressed(key) { app.obey(command) }
+  }
+
+  if ui.is_pressed(:char('q')) { ui.quit() }
+  if app.is_exploring() and ui.every("explore", 1ms) { app.explore() }
+}
+
+fn walking_screen(app: App, walk: Walk) {
   ui.row(height: :fill, () => {
-    map_panel(app.file_name, app.walk)
+    map_panel(app.file_name, walk)
     ui.column(width: :fixed(sidebar_width), () => {
-      lamp_panel(app.walk)
-      keys_panel(app.walk)
-      steps_panel(app.walk)
+      lamp_panel(walk)
+      keys_panel(walk)
+      steps_panel(walk)
     })
   })
 
-  status(app.notice, () => walk_status(app.walk))
-  ui.label(" ←↑↓→ walk  u undo  r rewind  d dead end  x exit  +/- budget  q quit", style: Style {
-    dim: true,
+  status(app.notice, () => walk_status(walk))
+  key_line("←↑↓→ walk  u undo  r rewind  d dead end  x exit  +/- budget  q quit")
+}
+
+fn problem_screen(app: App, problem: Str) {
+  ui.panel(app.file_name, height: :fill, gap: 1, padding: (2, 1), () => {
+    ui.text(problem, style: Style { color: :red, bold: true })
+    ui.text("The lamp is off. The walk will carry on when the level is mended.")
   })
 
-  walking_keys(edit app)
-  if app.walk.is_exploring() and ui.every("explore", 1ms) { app.walk.explore(effort) }
+  status(app.notice, () => {})
+  key_line("q quit")
 }
 
-fn walking_keys(edit app: App) {
-  for (move, arrow, letter) in move_keys {
-    on_keys(edit app, [arrow, :char(letter)], (edit it) => it.go(move))
-  }
-
-  on_keys(edit app, [:char('u'), :backspace], (edit it) => it.undo())
-  on_keys(edit app, [:char('r')], (edit it) => it.rewind())
-  on_keys(edit app, [:char('0'), :home], (edit it) => it.walk.go_back_to(0))
-  on_keys(edit app, [:char('d')], (edit it) => it.walk.lead_to(:dead_end))
-  on_keys(edit app, [:char('x')], (edit it) => it.walk.lead_to(:exit))
-  on_keys(edit app, [:char(' ')], (edit it) => it.follow_guide())
-  on_keys(edit app, [:escape], (edit it) => it.walk.dismiss_guide())
-  on_keys(edit app, [:char('+'), :char('=')], (edit it) => it.double_budget())
-  on_keys(edit app, [:char('-')], (edit it) => it.halve_budget())
-  if ui.is_pressed(:char('q')) { ui.quit() }
-}
-
-// Exploring starts at once, so that a small level's lamp changes in the same frame as the step.
-fn on_keys(edit app: App, keys: [Key], action: fn(edit App)) {
-  for key in keys {
-    if ui.is_pressed(key) {
-      app.notice.clear()
-      action(edit app)
-      app.walk.explore(effort)
-    }
-  }
-}
+fn key_line(keys: Str) { ui.label(" {keys}", style: Style { dim: true }) }
 
 // A notice takes the place of the usual status.
 fn status(notice: Str, usual: fn()) {

@@ -1,4 +1,5 @@
 // A Session runs the view with no terminal.
+import ./level { Direction }
 import ./model { Game, random_level }
 import ./survey { Budget }
 
@@ -130,4 +131,12 @@ test "the arrows on the screen replay in the plain model, key for key" (seed: u6
     end = Game.new(text).after_route(route) else panic("the route has an illegal move")
     expect end.distance_to_exit() == if key == "x" { 0 } else { none }
   }
+}
+
+test "a level with a mistake shows the mistake, and no verdict" {
+  var screen = Screen.new("@.*")
+  screen.wait()
+  screen.app.load("@?*")
+  expect screen.wait().contains("Line 1, column 2: ? isn't a tile.")
+  expect not screen.press("l").contains("ATTAINABLE")
 }

@@ -36,9 +36,16 @@ pub type Walk {
     probe.at < @moves.size and probe.survey.is_about(@level.value, @trail[probe.at].position)
   }
 
+pub spec fn Walk.is_unjudged(self) -> Bool {
+  @trail.all(visit => visit.verdict is none)
+    and @survey.graph.explored == 0
+    and @dead_end is none
+    and @guide is :off
+}
+
 pub fn Walk.new(take level: Level, budget: Budget) -> Walk {
   claim result.level.value == level and result.survey.budget == budget
-  claim result.moves.is_empty() and result.trail[0].verdict is none
+  claim result.moves.is_empty() and result.is_unjudged()
 
   start = Position.start(level)
   frozen = Frozen.of(level)
@@ -63,6 +70,8 @@ pub fn Walk.lamp(self) -> Verdict? {
 pub fn Walk.go(edit self, move: Direction) -> ignorable Bool {
   claim result == (step(@level.value, (old self).position(), move) is not none)
   claim @moves == if result { old @moves + [move] } else { old @moves }
+  claim @level == old @level
+  claim if (old self).is_unjudged() { @is_unjudged() }
 
   position = step(@level.value, @position(), move) else return false
   proof hopeless_stays_hopeless(@level.value, @position(), move)

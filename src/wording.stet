@@ -46,6 +46,12 @@ pub fn rewind(walk: Walk) -> Text {
   }
 }
 
+pub fn reloaded(steps_retraced: Size, steps_before: Size) -> Text {
+  news = "The level changed, so its verdicts were discarded."
+  if steps_retraced == steps_before { return news }
+  "{news} Step {steps_retraced + 1} is no longer possible, so the walk stops before it."
+}
+
 pub fn situation(walk: Walk) -> Text {
   if is_at_exit(walk.level.value, walk.position()) {
     return "You reached the exit in {steps(walk.moves.size)}."

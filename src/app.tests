@@ -1,0 +1,58 @@
+import ./helpers { moves }
+
+fn app_after(source: Str, arrows: Str) -> App {
+  var app = App.new("level.txt", source, 1000)
+  app.explore()
+  for move in moves(arrows) { app.obey(:go(move)) }
+  app
+}
+
+fn App.walk(self) -> Walk {
+  :walking(walk) = @stage else panic("there's no level")
+  walk
+}
+
+test "an edit discards every verdict and the route, and the walk is judged again" {
+  var app = app_after("@...*", ">>")
+  app.obey(:lead_to(:exit))
+  app.load("@..#*")
+  expect app.walk().moves == moves(">>")
+  expect app.walk().trail.all(visit => visit.verdict is none)
+  expect app.walk().guide == :off and app.walk().dead_end is none
+
+  while app.is_exploring() { app.explore() }
+  expect app.walk().blame() == :from_the_start
+}
+
+test "an edit can save a walk that was hopeless" {
+  var app = app_after(".<@*", "<<")
+  expect app.walk().lamp() == :hopeless
+  app.load("..@*")
+  app.explore()
+  expect app.walk().lamp() == :attainable
+}
+
+test "the walk is retraced only as far as it's still legal" {
+  var app = app_after("@..*\n....", ">>v")
+  app.load("@.#*\n....")
+  expect app.walk().moves == moves(">")
+  expect app.notice.ends_with("Step 2 is no longer possible, so the walk stops before it.")
+}
+
+test "reading the same text again changes nothing" {
+  var app = app_after("@..*", ">")
+  app.load("@..*")
+  expect app.walk().lamp() == :attainable and app.notice == ""
+}
+
+test "the walk and the budget wait while the level is broken or missing" {
+  var app = app_after("@..*", ">")
+  app.obey(:double_budget)
+  if each(true, false) { app.load("@..") } else { app.lose_file("It's gone.") }
+  app.obey(:go(:right))
+  expect app.stage is :no_level(_, _)
+
+  app.load("@..*")
+  expect app.walk().moves == moves(">") and app.walk().survey.budget == 2000
+  expect app.walk().lamp() is none
+}
