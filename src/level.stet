@@ -81,12 +81,14 @@ pub fn Tile.from_symbol(symbol: Char, id: u32) -> Tile? {
   }
 }
 
+pub fn source_lines(text: Str) -> List<Str> { text.trim_prefix("\u{feff}").lines() }
+
 pub fn is_comment(line: Str) -> Bool { line.starts_with(";") }
 
 pub fn Level.parse(text: Str) -> Level {
   var rows = List<List<Tile>>(), keys = List<Item>(), doors = List<Item>()
   var start: Spot? = none, has_gates = [false; 3]
-  for index, line in text.trim_prefix("\u{feff}").lines() {
+  for index, line in source_lines(text) {
     if is_comment(line) { continue }
 
     var row = List<Tile>()
