@@ -1,6 +1,7 @@
 // The state of the interface, and what the designer can do to it. There are no ports here.
+import ./editor { Editor }
 import ./guide { Goal }
-import ./level { Direction, Level }
+import ./level { Direction, Level, Spot, spot_in_source }
 import ./rules { obstacle }
 import ./survey { Budget }
 import ./walk { Walk }
@@ -11,6 +12,13 @@ pub data Bookmark { moves: List<Direction>, budget: Budget }
 
 pub type Stage = walking(Walk) | no_level(problem: Text, Bookmark)
 
+pub data Draft {
+  editor: Editor,
+  // The text that a save may replace. Anything else in the file is someone else's edit.
+  replaces: Text?,
+  is_confirming_cancel: Bool = false,
+}
+
 pub type App {
   pub readonly file_name: Text,
   // The level's text as it was last read, or none if the file couldn't be read.
@@ -18,6 +26,8 @@ pub type App {
   pub readonly stage: Stage,
   // A reply to the last key or edit, which the next key clears.
   pub notice: Text = "",
+  pub draft: Draft? = none,
+  pub shows_help: Bool = false,
 }
   // A Walk's verdicts are true of its own level, so this makes them true of the latest text.
   claim if @stage is :walking(walk) { @source is some(text) and level_in(text) == walk.level.value }
@@ -71,9 +81,45 @@ pub fn App.load(edit self, source: Str) {
 
 // The file may hold anything by now, so the verdicts go.
 pub fn App.lose_file(edit self, problem: Str) {
+  if @source is not none { @notice.clear() }
   @stage = :no_level(problem, @stage.bookmark())
   @source = none
+}
+
+// The cursor starts where she's standing.
+pub fn App.start_editing(edit self) {
+  source = @source else {
+    @notice = "The level can't be edited until its file can be read."
+    return
+  }
+
+  cursor = match @stage {
+    :walking(walk) => spot_in_source(source, walk.position().spot)
+    :no_level(_, _) => Spot { column: 0, row: 0 }
+  }
+
+  @draft = Draft { editor: Editor.new(source, cursor), replaces: source }
   @notice.clear()
+}
+
+// `change` returns whether it did anything, and so does this.
+pub fn App.change_draft(edit self, change: fn(edit Editor) -> Bool) -> Bool {
+  edit draft = @draft else return false
+  if not change(edit draft.editor) { return false }
+  draft.is_confirming_cancel = false
+  @notice.clear()
+  true
+}
+
+pub fn App.cancel_editing(edit self) {
+  edit draft = @draft else return
+  if draft.editor.is_changed() and not draft.is_confirming_cancel {
+    draft.is_confirming_cancel = true
+    @notice = "Press Esc again to throw away your changes, or Ctrl-S to save them."
+  } else {
+    @draft = none
+    @notice.clear()
+  }
 }
 
 pub fn App.is_exploring(self) -> Bool { @stage is :walking(walk) and walk.is_exploring() }

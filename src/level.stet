@@ -85,6 +85,16 @@ pub fn source_lines(text: Str) -> List<Str> { text.trim_prefix("\u{feff}").lines
 
 pub fn is_comment(line: Str) -> Bool { line.starts_with(";") }
 
+// Where a spot on the map is in the text, whose comments take up lines too.
+pub fn spot_in_source(text: Str, spot: Spot) -> Spot {
+  var row = spot.row
+  for index, line in source_lines(text) {
+    if index <= row and is_comment(line) { row += 1 }
+  }
+
+  Spot { ..spot, row }
+}
+
 pub fn Level.parse(text: Str) -> Level {
   var rows = List<List<Tile>>(), keys = List<Item>(), doors = List<Item>()
   var start: Spot? = none, has_gates = [false; 3]

@@ -40,3 +40,8 @@ test "any text around a start and an exit is refused, or keeps them" (before: Te
   expect level.tile(level.start) == :floor
   expect level.start.neighbor(:right) is some(next) and level.tile(next) == :exit
 }
+
+test "a spot is found in the text, past any comments" {
+  expect spot_in_source(";\n@.\n;\n;\n.*\n;", Spot { column: 1, row: 1 })
+    == Spot { column: 1, row: 4 }
+}

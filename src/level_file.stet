@@ -13,3 +13,24 @@ pub fn reload(edit app: App, path: Path) {
   source = read_source(path) catch e { return app.lose_file("Can't read the level: {e}") }
   app.load(source)
 }
+
+// Saves the draft and goes back to walking. If it can't, the draft stays open.
+pub fn save(edit app: App, path: Path) {
+  reload(edit app, path)
+  edit draft = app.draft else return
+  if draft.replaces != app.source {
+    draft.replaces = app.source
+    app.notice = "The file has changed since you began editing. Press Ctrl-S again to replace it."
+    return
+  }
+
+  source = draft.editor.source()
+  io.save(path, source) catch e {
+    app.notice = "Not saved: {e}"
+    return
+  }
+
+  app.draft = none
+  app.notice.clear()
+  app.load(source)
+}

@@ -3,6 +3,7 @@
 // Playtests a dungeon level on the terminal.
 import cli
 import io
+import printf
 import screen_io { ScreenIo }
 import terminal
 import extra/term_ui as ui
@@ -30,7 +31,7 @@ fn run_on_screen(edit app: App, path: Path) -> ui.Ending {
     ui.run_without_undo(
       ui.Options { uses_mouse: false, uses_alt: false },
       (edit provider) => with ui.View = edit provider {
-        view.show(edit app)
+        view.show(edit app, save: (edit current) => level_file.save(edit current, path))
         if ui.every("reload", reload_period) { level_file.reload(edit app, path) }
       },
     )
@@ -48,6 +49,11 @@ fn main() -> u8 {
   var app = App.new(options.level.text(), source, options.budget)
   ending = run_on_screen(edit app, path) catch e {
     return io.report(1, "walk: can't use the terminal: {e}")
+  }
+
+  if app.draft is some(draft) and draft.editor.is_changed() {
+    Console.print("The level wasn't saved. Here's your draft:")
+    for line in draft.editor.source().lines() { Console.print(printf.replace_control_chars(line)) }
   }
 
   match ending {

@@ -3,6 +3,7 @@ import sockets { FakeSignals }
 import system { FakeDisk, FakeEnv, FakeLog, FakeStdin, FakeStdout }
 import tasks
 import unix { FakeTerminal }
+import extra/tui
 
 fn disk_with_level() -> FakeDisk {
   var disk = FakeDisk.new()
@@ -18,13 +19,21 @@ with Env = FakeEnv { vars: Map(), arguments: ["level.txt"] },
   Stdout, Console = FakeStdout.new(),
   Terminal = FakeTerminal.new()
 
+// Only what has changed is sent for each frame, so the output is played on a terminal emulator.
+fn last_screen() -> Text {
+  (while_open, _) = Stdout.out.cut_bytes("\x1b[?1049l")
+  var pane = tui.Pane.new(80, 24, 0)
+  _ = pane.push(while_open)
+  pane.frame(0).text()
+}
+
 test "q quits, and the terminal is put back" {
   // If the q were lost, the program would rightly keep running.
   run_as_written()
   Stdin.after(1s, "h")
   Stdin.after(2s, "q")
   expect main() == 0 and Terminal.mode is :normal
-  expect Stdout.out.contains("HOPELESS")
+  expect last_screen().contains("HOPELESS")
 }
 
 test "Ctrl-C isn't a success" {
@@ -63,9 +72,46 @@ test "an edit by another program is noticed" {
     () => main(),
     () => {
       _ = tasks.sleep(1s)
-      expect Stdout.out.contains("ATTAINABLE") and not Stdout.out.contains(expected)
+      expect last_screen().contains("ATTAINABLE") and not last_screen().contains(expected)
       Fs.files["level.txt"] = copy edited.bytes
     },
   )
-  expect code == 0 and Stdout.out.contains(expected)
+  expect code == 0 and last_screen().contains(expected)
+}
+
+const ctrl_s = "\x13"
+
+test "an edit on the screen is saved, and the level is judged again" {
+  run_as_written()
+  Stdin.after(1s, "e\x1b[C#{ctrl_s}")
+  Stdin.after(2s, "q")
+  expect main() == 0 and Fs.files["level.txt"] == ".<@#*\n"
+  expect last_screen().contains(each("verdicts were discarded", "HOPELESS"))
+}
+
+test "a save asks before it replaces another program's edit" {
+  run_as_written()
+  Stdin.after(1s, "e\x1b[C#")
+  Stdin.after(2100ms, ctrl_s)
+  Stdin.after(4s, "{ctrl_s}q")
+  (code, _) = tasks.all(
+    () => main(),
+    () => {
+      // This comes too late for the regular reload to see it before the save.
+      _ = tasks.sleep(2090ms)
+      Fs.files["level.txt"] = copy "@*\n".bytes
+      _ = tasks.sleep(1s)
+      expect Fs.files["level.txt"] == "@*\n" and last_screen().contains("Ctrl-S again")
+    },
+  )
+  expect code == 0 and Fs.files["level.txt"] == ".<@#*\n"
+}
+
+test "a draft that can't be saved stays open, and is printed after Ctrl-C" {
+  run_as_written()
+  Fs.free_bytes = 0
+  Stdin.after(1s, "e\x1b[C#{ctrl_s}")
+  Stdin.after(2s, "\x03")
+  expect main() == 130 and Fs.files["level.txt"] == ".<@.*\n"
+  expect last_screen().contains("Not saved") and Stdout.out.contains("your draft:\n.<@#*\n")
 }

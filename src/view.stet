@@ -3,11 +3,11 @@ import extra/term_ui as ui
 import extra/tui { Color, Key, Run, Style }
 import ./app { App, Command }
 import ./board
+import ./editor_view
 import ./survey { Verdict }
 import ./walk { Walk }
+import ./widgets { glossary, key_line, legend, sidebar_width, status }
 import ./wording
-
-const sidebar_width = 34
 
 const bindings: List<(Key, Command)> = [
   (:up, :go(:up)),
@@ -40,7 +40,9 @@ table light(verdict: Verdict?) -> Light {
 }
 
 // This runs several times for each key or timer, so the state changes only inside a handler.
-pub fn show(edit app: App) {
+pub fn show(edit app: App, save: fn(edit App)) {
+  if app.draft is not none { return editor_view.show(edit app, save) }
+
   match app.stage {
     :walking(walk) => walking_screen(app, walk)
     :no_level(problem, _) => problem_screen(app, problem)
@@ -50,7 +52,10 @@ pub fn show(edit app: App) {
     if ui.is_pressed(key) { app.obey(command) }
   }
 
+  if ui.is_pressed(:char('e')) { app.start_editing() }
+  if ui.is_pressed(:char('?')) { app.shows_help = true }
   if ui.is_pressed(:char('q')) { ui.quit() }
+  if app.shows_help { help_dialog(edit app) }
   if app.is_exploring() and ui.every("explore", 1ms) { app.explore() }
 }
 
@@ -65,7 +70,7 @@ fn walking_screen(app: App, walk: Walk) {
   })
 
   status(app.notice, () => walk_status(walk))
-  key_line("←↑↓→ walk  u undo  r rewind  d dead end  x exit  +/- budget  q quit")
+  key_line("←↑↓→ walk  u undo  r rewind  d dead end  x exit  e edit  ? help  q quit")
 }
 
 fn problem_screen(app: App, problem: Str) {
@@ -75,17 +80,29 @@ fn problem_screen(app: App, problem: Str) {
   })
 
   status(app.notice, () => {})
-  key_line("q quit")
+  key_line("e edit  ? help  q quit")
 }
 
-fn key_line(keys: Str) { ui.label(" {keys}", style: Style { dim: true }) }
+fn help_dialog(edit app: App) {
+  ui.dialog("help", "Help", width: :fixed(78), () => {
+    ui.row(gap: 2, () => {
+      ui.column(width: :fill, () => glossary([
+        ("←↑↓→", "walk, as do h k j l"),
+        ("u", "take back a step"),
+        ("r", "rewind to before it was spoiled"),
+        ("0", "go back to the start"),
+        ("d x", "lead me to a dead end, an exit"),
+        ("Space", "take the route's next step"),
+        ("Esc", "dismiss the route, or this help"),
+        ("+ -", "double or halve the budget"),
+        ("e", "edit the level"),
+        ("q", "quit"),
+      ]))
+      ui.column(() => legend())
+    })
 
-// A notice takes the place of the usual status.
-fn status(notice: Str, usual: fn()) {
-  ui.column(height: :fixed(2), padding: (1, 0), () => if notice.is_empty() {
-    usual()
-  } else {
-    ui.text(notice)
+    if ui.is_pressed(:escape) or ui.is_pressed(:char('?')) { app.shows_help = false }
+    if ui.is_pressed(:char('q')) { ui.quit() }
   })
 }
 

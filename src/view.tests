@@ -10,7 +10,11 @@ fn Screen.new(source: Str, budget: Budget = 1000) -> Screen {
 }
 
 fn Screen.render(edit self) -> Text {
-  @session.render((edit provider) => with ui.View = edit provider { show(edit @app) }).text()
+  @session
+    .render((edit provider) => with ui.View = edit provider {
+      show(edit @app, (edit _) => {})
+    })
+    .text()
 }
 
 // Returns the first frame after these keys.
@@ -139,4 +143,39 @@ test "a level with a mistake shows the mistake, and no verdict" {
   screen.app.load("@?*")
   expect screen.wait().contains("Line 1, column 2: ? isn't a tile.")
   expect not screen.press("l").contains("ATTAINABLE")
+}
+
+test "e edits where she stands, and letters are then tiles and not commands" {
+  var screen = Screen.new("; title\n@....*")
+  expect screen.press("le").contains(each("Editing level.txt", "Line 2, column 2."))
+  expect screen.press("qde").contains("@qde.*") and not screen.session.has_quit()
+  expect not screen.render().contains("ATTAINABLE")
+}
+
+test "Esc asks before it throws away changes" {
+  var screen = Screen.new("@....*")
+  expect screen.press("le\x1b").contains("ATTAINABLE")
+  expect screen.press("e#\x1b").contains("Press Esc again")
+  expect screen.press("#\x1b").contains("Press Esc again")
+  expect screen.press("\x1b").contains("ATTAINABLE")
+}
+
+test "? shows the keys and the tiles" {
+  var screen = Screen.new("@*")
+  expect screen.press("?").contains(each("rewind to before it was spoiled", "switches, which flip"))
+  expect not screen.press("\x1b").contains("switches")
+}
+
+test "any keys can be pressed on a screen of any size" (
+  seed: u64,
+  columns: u8,
+  rows: u8,
+  choices: List<u8>,
+) {
+  keys = "hjklur0dx +-e?#\x1b\x7f\r\x0f\x0b"
+  var screen = Screen.new(random_level(seed), budget: 8)
+  screen.session.resize((Int(columns), Int(rows)))
+  for choice in choices { screen.press("{Char(keys[choice % keys.size])}") }
+  screen.wait()
+  expect screen.app.draft is not none or not screen.app.is_exploring()
 }
