@@ -112,9 +112,7 @@ fn walk_status(walk: Walk) {
   if route.is_empty() { return ui.text(message) }
 
   ui.label(message)
-  ui.with_size((columns, _) => {
-    ui.label(route.first_items(columns).map(move => move.arrow).join(" "), style: board.route_style)
-  })
+  ui.label(wording.arrows(route), style: board.route_style)
 }
 
 fn map_panel(title: Str, walk: Walk) {

@@ -102,7 +102,7 @@ test "the sample levels are what their comments say" {
 test "d shows the route into a dead end, and Space follows it to its end" {
   var screen = Screen.new("..<..@*")
   expect screen.press("d")
-    .contains(each("Shortest route to a dead end: 3 steps.", "\n ← ← ←", "· · <◆← ← @ **"))
+    .contains(each("Shortest route to a dead end: 3 steps.", "\n ←×3", "· · <◆← ← @ **"))
   expect screen.press(" h").contains(each("ATTAINABLE", "dead end: 1 step."))
   expect screen.press("   ").contains(each("HOPELESS", "Spoiled by step 3", "· · @<· · · **"))
 }
@@ -124,12 +124,18 @@ test "the guide tells a level with no dead end from one that's too large to be s
   expect screen.press("d").contains("2 steps, maybe not the shortest")
 }
 
+fn moves_in(word: Str) -> List<Direction> {
+  (arrow, times) = word.cut_text("×")
+  move = Direction.all.first_where(way => way.arrow == arrow) else panic("not an arrow")
+  List.filled((times else "1").to_int() else panic("not a count"), move)
+}
+
 test "the arrows on the screen replay in the plain model, key for key" (seed: u64) {
   text = random_level(seed)
   var screen = Screen.new(text)
   for key in ["d", "x"] {
-    line = screen.press(key).lines()[22]
-    route = line.words().filter_map(word => Direction.all.first_where(move => move.arrow == word))
+    line = screen.press(key).lines()[21]
+    route = line.words().list().flat_map(word => moves_in(word))
     if route.is_empty() { continue }
 
     end = Game.new(text).after_route(route) else panic("the route has an illegal move")

@@ -4,10 +4,10 @@ import extra/tui { Run, Style }
 
 pub const sidebar_width = 34
 
-// A notice takes the place of the usual status.
 pub fn status(notice: Str, usual: fn()) {
-  ui.column(height: :fixed(2), padding: (1, 0), () => {
-    if notice.is_empty() { usual() } else { ui.text(notice) }
+  ui.column(height: :fixed(3), padding: (1, 0), () => {
+    if not notice.is_empty() { ui.text(notice, style: Style { bold: true }) }
+    usual()
   })
 }
 

@@ -1,5 +1,6 @@
 // What the tool says about a walk.
 import ./guide { Goal }
+import ./level { Direction }
 import ./rules { Obstacle, is_at_exit }
 import ./walk { Walk }
 
@@ -39,7 +40,7 @@ fn step_name(walk: Walk, number: Size) -> Text {
 pub fn rewind(walk: Walk) -> Text {
   match walk.blame() else return "Nothing is known to be spoiled, so there's nothing to rewind." {
     :searching => "Still looking for the step that spoiled it. Try again in a moment."
-    :from_the_start => "No step is to blame. The level can't be finished even from its start."
+    :from_the_start => "No step is to blame."
     :step(number) => "Rewound to just before {step_name(walk, number)}, which spoiled it."
     :step_or_earlier(number) =>
       "Rewound to just before {step_name(walk, number)}. It may have been spoiled earlier."
@@ -83,6 +84,14 @@ pub fn guidance(walk: Walk) -> Text? {
       "There's no dead end. Whatever you do from here, the exit stays attainable."
     :no_route(goal) => "The budget ran out before a route to {goal_name(goal)} was found."
   }
+}
+
+// Writes a run of the same move once, as in "→×3 ↓".
+pub fn arrows(route: [Direction]) -> Text {
+  route
+    .chunks_by(move => move)
+    .map(run => "{run[0].arrow}{if run.size > 1 { "×{run.size}" } else { "" }}")
+    .join(" ")
 }
 
 table goal_name(goal: Goal) -> Str {
