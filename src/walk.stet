@@ -174,7 +174,11 @@ pub fn Walk.explore(edit self, effort: Size) {
 fn Walk.explore_ahead(edit self, effort: Size) {
   @survey.advance(effort)
   if @trail[@moves.size].verdict is none { @trail[@moves.size].verdict = @survey.verdict() }
-  if @survey.is_finished() { @dead_end = find_dead_end(@survey.graph) }
+  if @survey.is_finished() {
+    // The lamp may know more than this survey, if the budget has been lowered.
+    @dead_end = if @lamp() == :hopeless { :nearest([]) } else { find_dead_end(@survey.graph) }
+  }
+
   if @guide is :planning(goal) { @lead_to(goal) }
 }
 

@@ -52,6 +52,13 @@ test "a larger budget settles an unknown, and a smaller one unsettles nothing" {
   }
 }
 
+test "a hopeless position is still a dead end when the budget is lowered" {
+  var walk = hurried_walk("@...#*", "")
+  walk.set_budget(1)
+  walk.settle()
+  expect walk.lamp() == :hopeless and walk.dead_end == :nearest([])
+}
+
 test "the lamp and the blame agree with the plain model, however she hurries" (seed: u64) {
   text = random_level(seed)
   var walk = Walk.new(Level.parse(text), 10_000), rng = random.new(seed)
