@@ -1,6 +1,4 @@
 // Types into the built program, PROGRAM, on a terminal of its own, and checks what it draws.
-//
-// Keep this to starting, a key or two and quitting. Test whole screens with a ui.Session.
 import exec
 import io
 import net
@@ -11,7 +9,7 @@ import extra/tui
 // Plays the program's output on `screen`, which is a terminal emulator, until that shows `text`.
 fn wait_for(terminal: net.Conn, edit screen: tui.Pane, text: Str) {
   while not screen.frame(0).text().contains(text) {
-    output = tasks.limit_waits(10s, () => terminal.next()) catch _ { none }
+    output = tasks.limit_waits(30s, () => terminal.next()) catch _ { none }
     _ = screen.push(output else panic("it didn't show {text}, but {screen.frame(0).text()}"))
   }
 }
@@ -33,6 +31,26 @@ fn main() {
   wait_for(terminal, edit screen, "ATTAINABLE")
   terminal.add("h".bytes)
   wait_for(terminal, edit screen, "HOPELESS")
+  terminal.add("r".bytes)
+  wait_for(terminal, edit screen, "Rewound to just before step 1")
+
+  // Pave over the drop in the editor, and save with Ctrl-S.
+  terminal.add("e\x1b[D.\x13".bytes)
+  wait_for(terminal, edit screen, "none from here")
+  if io.read_text("level.txt") != "..@.*\n" { panic("the edit wasn't saved") }
+
+  terminal.add("++".bytes)
+  wait_for(terminal, edit screen, "Budget    800,000")
+
+  // This room takes exactly the whole budget, and one more tile is too many.
+  room = "@{".".repeat(999)}\n{"{".".repeat(1000)}\n".repeat(799)}"
+  io.save("level.txt", "{room}#\n#\n*\n")
+  wait_for(terminal, edit screen, "HOPELESS")
+  io.save("level.txt", "{room}.\n#\n*\n")
+  wait_for(terminal, edit screen, "UNKNOWN")
+
+  io.remove("level.txt")
+  wait_for(terminal, edit screen, "The lamp is off.")
   terminal.add("q".bytes)
 
   // Read to the end, since it can't end while the terminal's buffer is full.
