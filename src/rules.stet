@@ -65,6 +65,12 @@ pub fn step(level: Level, from: Position, move: Direction) -> Position? {
       and (if level.tile(to.spot) is :drop(way) { way == move })
   }
 
+  // Nobody passes a closed gate, or a locked door without its key.
+  claim if result is some(to) {
+    from.tile(level, to.spot) is not :gate(_, false)
+      and if from.tile(level, to.spot) is :door(door) { from.keys_held(level, door.letter) >= 1 }
+  }
+
   if obstacle(level, from, move) is not none { return none }
   var to = Position { ..from, spot: try from.spot.neighbor(move) }
   match from.tile(level, to.spot) {
