@@ -48,8 +48,6 @@ fn Stage.new(source: Str, bookmark: Bookmark) -> Stage {
   level = Level.parse(source) catch mistake { return :no_level(mistake.message(), bookmark) }
   var walk = Walk.new(level, bookmark.budget)
   for move in bookmark.moves {
-    invariant level_in(source) == walk.level.value and walk.is_unjudged()
-
     if not walk.go(move) { break }
   }
 

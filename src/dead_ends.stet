@@ -1,9 +1,8 @@
 // Finds the nearest hopeless position in a graph, which may be only partly explored.
-import ./graph { Graph, Link, is_recorded, route_is_covered, shorter_routes_end_earlier }
+import ./graph { Graph, route_is_covered, shorter_routes_end_earlier }
 import ./level { Direction, Level }
 import ./rules {
-  AnyRoute, Position, exit_is_not_hopeless, hopeless_stays_hopeless, is_hopeless, leads_to_dead_end,
-  leads_to_exit,
+  AnyRoute, Position, hopeless_stays_hopeless, is_hopeless, leads_to_dead_end, leads_to_exit, step,
 }
 import ./survey { Verdict, is_true_of }
 
@@ -31,7 +30,6 @@ pub fn find_dead_end(graph: Graph) -> DeadEnd {
   verdicts = judge_all(graph)
   target = verdicts.find(:hopeless) else {
     if verdicts.has(:unknown) { return :unknown }
-    prove graph.is_exhausted()
     prove every route: AnyRoute {
       not leads_to_dead_end(graph.level.value, graph.origin(), route.moves)
     } by {
@@ -71,14 +69,12 @@ fn judge_all(graph: Graph) -> List<Verdict> {
   var pending = List.filled_by(verdicts.size, at => at)
   while not pending.is_empty() {
     invariant is_well_founded(graph, verdicts)
-    invariant every at in pending { 0 <= at < verdicts.size }
     invariant every at in 0..verdicts.size { pending.has(at) or has_spread(graph, verdicts, at) }
 
     to = pending.remove(pending.size - 1)
     verdict = verdicts[to]
     for done, link in graph.entrances[to] {
       invariant is_well_founded(graph, verdicts) and verdicts[to] == verdict
-      invariant every at in pending { 0 <= at < verdicts.size }
       invariant every at in 0..verdicts.size {
         at == to or pending.has(at) or has_spread(graph, verdicts, at)
       }
@@ -133,6 +129,7 @@ spec fn has_spread(graph: Graph, verdicts: [Verdict], to: Int) -> Bool {
   every link in graph.entrances[to] { hope(verdicts[link.from]) >= hope(verdicts[to]) }
 }
 
+// Once hope has spread, every move from a hopeless position leads to another one.
 proof fn no_way_out(graph: Graph, verdicts: [Verdict], from: Size, route: [Direction]) {
   require is_well_founded(graph, verdicts)
   require every at in 0..verdicts.size { has_spread(graph, verdicts, at) }
@@ -141,15 +138,7 @@ proof fn no_way_out(graph: Graph, verdicts: [Verdict], from: Size, route: [Direc
   decreases route.size
 
   if route.size > 0
-      and rules.step(graph.level.value, graph.positions.key_at(from), route[0]) is some(next) {
-    prove is_recorded(graph.level.value, graph.positions, graph.entrances, Link {
-      from,
-      move: route[0],
-    })
-
-    if graph.positions.position(next) is some(to) {
-      prove has_spread(graph, verdicts, to)
-      no_way_out(graph, verdicts, to, route[1..])
-    }
+      and step(graph.level.value, graph.positions.key_at(from), route[0]) is some(next) {
+    if graph.positions.position(next) is some(to) { no_way_out(graph, verdicts, to, route[1..]) }
   }
 }

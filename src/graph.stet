@@ -37,7 +37,8 @@ spec fn links_are_legal(level: Level, positions: Set<Position>, entrances: [List
   }
 }
 
-pub spec fn is_recorded(
+// If this move is legal, where it leads has been found, and lists it as an entrance.
+spec fn is_recorded(
   level: Level,
   positions: Set<Position>,
   entrances: [List<Link>],
@@ -49,6 +50,8 @@ pub spec fn is_recorded(
     }
 }
 
+// Each position is one move farther than its first entrance, and no other entrance is a shortcut.
+// Distances never go down, and those that are still to explore differ by one at most.
 spec fn is_breadth_first(entrances: [List<Link>], distances: [Size], explored: Int) -> Bool {
   1 <= entrances.size == distances.size
     and distances[0] == 0
@@ -143,7 +146,6 @@ pub fn Graph.route_to(self, target: Size) -> List<Direction> {
 
   var route = List.filled(@distances[target], Direction.up), at = target
   while at > 0 {
-    invariant at <= target and route.size == @distances[target]
     invariant replay(@level.value, @positions.key_at(at), route[@distances[at]..])
       == @positions.key_at(target)
 
@@ -170,7 +172,6 @@ pub proof fn route_is_covered(graph: Graph, from: Size, route: [Direction]) {
 
   if route.size > 0
       and step(graph.level.value, graph.positions.key_at(from), route[0]) is some(next) {
-    prove from < graph.explored
     prove is_recorded(graph.level.value, graph.positions, graph.entrances, Link {
       from,
       move: route[0],

@@ -75,7 +75,6 @@ pub proof fn guide_keeps_up(guide: Guide, level: Level, from: Position, move: Di
     } by {
       longer = AnyRoute { moves: [move] + other.moves }
       prove not leads_to(goal, level, from, longer.moves)
-      prove longer.moves[1..] == other.moves
     }
   }
 }

@@ -114,13 +114,6 @@ pub spec fn is_shortest_to_exit(level: Level, from: Position, route: [Direction]
   }
 }
 
-pub proof fn exit_is_not_hopeless(level: Level, position: Position) {
-  claim if is_at_exit(level, position) { not is_hopeless(level, position) }
-
-  stay = AnyRoute { moves: [] }
-  prove leads_to_exit(level, position, stay.moves) == is_at_exit(level, position)
-}
-
 pub proof fn hopeless_stays_hopeless(level: Level, from: Position, move: Direction) {
   claim if is_hopeless(level, from) and step(level, from, move) is some(to) {
     is_hopeless(level, to)
@@ -130,7 +123,6 @@ pub proof fn hopeless_stays_hopeless(level: Level, from: Position, move: Directi
     prove every route: AnyRoute { not leads_to_exit(level, to, route.moves) } by {
       longer = AnyRoute { moves: [move] + route.moves }
       prove not leads_to_exit(level, from, longer.moves)
-      prove longer.moves[1..] == route.moves
     }
   }
 }

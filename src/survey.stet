@@ -2,9 +2,7 @@
 // a time, so that the screen can answer keys meanwhile.
 import ./graph { Graph, hope_reaches_origin, route_is_covered, shorter_routes_end_earlier }
 import ./level { Direction, Level }
-import ./rules {
-  AnyRoute, Position, is_hopeless, is_shortest_to_exit, exit_is_not_hopeless, leads_to_exit,
-}
+import ./rules { AnyRoute, Position, is_hopeless, is_shortest_to_exit, leads_to_exit }
 
 // How many positions may be explored to judge one.
 pub type Budget = Int where it >= 1
@@ -51,7 +49,6 @@ pub fn Survey.advance(edit self, effort: Size) {
   claim @is_finished() or @graph.explored == old @graph.explored + effort
 
   for done in 0..effort {
-    invariant @graph.level == old @graph.level and @graph.origin() == (old @graph).origin()
     invariant @graph.explored == old @graph.explored + done
 
     if @is_finished() { return }
@@ -75,7 +72,6 @@ pub fn Survey.verdict(self) -> Verdict? {
   claim if @is_finished() { result is not none }
 
   if @nearest_exit is some(exit) {
-    proof exit_is_not_hopeless(@graph.level.value, @graph.positions.key_at(exit))
     proof hope_reaches_origin(@graph, exit)
     :attainable
   } else if @graph.is_exhausted() {
