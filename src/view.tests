@@ -172,11 +172,23 @@ test "? shows the keys and the tiles" {
   expect not screen.press("\x1b").contains("switches")
 }
 
-test "any keys can be pressed on a screen of any size" (
+test "each screen can be drawn at any size" (seed: u64, columns: u8, rows: u8) {
+  var screen = Screen.new(random_level(seed))
+  screen.session.resize((Int(columns), Int(rows)))
+  screen.press("d?\x1be")
+  expect screen.app.draft is not none
+}
+
+// Each key draws the whole screen, so these keep the next test quick.
+type Columns = u8 where it <= 90
+type Rows = u8 where it <= 30
+type Choices = List<u8> where it.size <= 100
+
+test "any keys can be pressed, even on a tiny screen" (
   seed: u64,
-  columns: u8,
-  rows: u8,
-  choices: List<u8>,
+  columns: Columns,
+  rows: Rows,
+  choices: Choices,
 ) {
   keys = "hjklur0dx +-e?#\x1b\x7f\r\x0f\x0b"
   var screen = Screen.new(random_level(seed), budget: 8)
