@@ -4,7 +4,10 @@ import ./app { App }
 
 // The file is read again and again, so a pipe or a device won't do.
 pub fn read_source(path: Path) -> Text {
-  if io.stat(path) is some(details) and details.kind is not :file { fail io.error(path, :not_file) }
+  if io.stat(path) is some(details) and details.kind is not :file {
+    fail io.error(path, if details.kind is :folder { :is_folder } else { :not_file })
+  }
+
   io.read_text(path)
 }
 

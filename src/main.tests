@@ -59,6 +59,12 @@ test "it says so if the level can't be read" {
   expect main() == 1 and Log.lines.any(line => line.contains("no such file"))
 }
 
+test "it says so if the level is a folder" {
+  io.make_folders("levels")
+  Env.arguments = ["levels"]
+  expect main() == 1 and Log.lines.any(line => line.contains("it's a folder"))
+}
+
 test "a budget has to be positive" {
   Env.arguments = ["level.txt", "--budget", "0"]
   expect main() == 2
