@@ -17,3 +17,18 @@ SPEC.md is a short brief. These are the readings that the program follows until 
 5. A route that's called the shortest is the shortest.
 6. A rewind blames a step only if the level could be finished before it, and couldn't after it.
 7. No verdict or route outlives an edit of the level.
+
+## Other rules that a user would notice
+- A walk ends at an exit, so no route passes through one.
+- Past the end of a row or the edge of the map there's no way through, so a level needs no outer wall.
+- A switch with no gates does nothing, and a door with no key is allowed.
+- A refused move says why, and doesn't count as a step.
+- The lamp shows attainable as soon as an exit is found, while the search for a dead end carries on.
+- A step that she hurried past is marked `·` until it's judged. Such steps are judged only as needed to find the one to blame.
+- Changing the budget keeps every attainable or hopeless verdict, and forgets the unknown ones.
+- Straying from a route plans a new one. Undo, rewind, restart, an edit or a new budget dismisses it.
+- A route's marks on the map stop where it first crosses itself, and more appear as she follows it.
+- Any change to the file counts as an edit, even one to a comment.
+- A level that can't be read at the start is an error, with exit code 1. Later, that only turns the lamp off.
+- The editor saves a level that has a mistake, keeps CR LF line ends, and drops a byte-order mark.
+- A draft that's unsaved at Ctrl-C or a signal is printed.
