@@ -15,7 +15,6 @@ pub fn Spot.neighbor(self, direction: Direction) -> Spot? {
 }
 
 // A key or a door. A key fits the doors that have its `letter`, which is in lower case for both.
-// No two items of a level have the same `id`.
 pub data Item { letter: u8, id: u32 }
 
 pub type Circuit = Int where 0 <= it < 3
@@ -37,6 +36,49 @@ pub type Level {
   pub readonly keys: List<Item>,
   pub readonly doors: List<Item>,
   pub readonly has_gates: [Bool; 3],  // for each circuit
+}
+  claim lists_every_item(@rows, @keys, @doors)
+  claim notes_every_gate(@rows, @has_gates)
+  claim has_distinct_ids(@rows)
+  claim tile_at(@rows, @start) == :floor and is_on_map(@rows, :exit)
+
+pub spec fn tile_at(rows: [List<Tile>], spot: Spot) -> Tile {
+  if spot.row < rows.size and spot.column < rows[spot.row].size {
+    rows[spot.row][spot.column]
+  } else {
+    :outside
+  }
+}
+
+pub spec fn is_on_map(rows: [List<Tile>], tile: Tile) -> Bool {
+  any spot: Spot { tile_at(rows, spot) == tile }
+}
+
+// Each key and door on the map is listed once, and nothing else is listed.
+spec fn lists_every_item(rows: [List<Tile>], keys: [Item], doors: [Item]) -> Bool {
+  every item: Item {
+    keys.count_of(item) == Int(is_on_map(rows, :key(item)))
+      and doors.count_of(item) == Int(is_on_map(rows, :door(item)))
+  }
+}
+
+spec fn notes_every_gate(rows: [List<Tile>], has_gates: [Bool; 3]) -> Bool {
+  every circuit: Circuit {
+    has_gates[circuit]
+      == (is_on_map(rows, :gate(circuit, true)) or is_on_map(rows, :gate(circuit, false)))
+  }
+}
+
+pub spec fn Tile.id(self) -> u32? {
+  if self is :key(item) | :door(item) { item.id } else { none }
+}
+
+spec fn has_distinct_ids(rows: [List<Tile>]) -> Bool {
+  every spot: Spot {
+    every other: Spot {
+      if tile_at(rows, spot).id() is some(id) and other != spot { tile_at(rows, other).id() != id }
+    }
+  }
 }
 
 // Lines and columns count from 1, as a text editor's do.
@@ -99,10 +141,22 @@ pub fn Level.parse(text: Str) -> Level {
   var rows = List<List<Tile>>(), keys = List<Item>(), doors = List<Item>()
   var start: Spot? = none, has_gates = [false; 3]
   for index, line in source_lines(text) {
+    invariant lists_every_item(rows, keys, doors) and notes_every_gate(rows, has_gates)
+    invariant has_distinct_ids(rows) and has_ids_below(rows, keys.size + doors.size)
+    invariant if start is some(spot) { tile_at(rows, spot) == :floor }
+
     if is_comment(line) { continue }
 
+    proof empty_row_adds_nothing(rows)
     var row = List<Tile>()
     for column, symbol in line.char_list() {
+      spec map = rows + [row]
+
+      invariant row.size == column
+      invariant lists_every_item(map, keys, doors) and notes_every_gate(map, has_gates)
+      invariant has_distinct_ids(map) and has_ids_below(map, keys.size + doors.size)
+      invariant if start is some(spot) { tile_at(map, spot) == :floor }
+
       tile = Tile.from_symbol(symbol, u32(keys.size + doors.size))
         else fail Mistake.not_a_tile(index + 1, column + 1, symbol)
       if tile is :key(key) { keys.push(key) }
@@ -113,6 +167,7 @@ pub fn Level.parse(text: Str) -> Level {
         start = Spot { column, row: rows.size }
       }
 
+      proof one_more_tile(rows, row, tile)
       row.push(tile)
     }
 
@@ -121,11 +176,53 @@ pub fn Level.parse(text: Str) -> Level {
 
   found_start = start else fail Mistake.no_start
   if not rows.any(row => row.has(:exit)) { fail Mistake.no_exit }
+  proof row_puts_it_on_map(rows, :exit)
   Level { rows, start: found_start, keys, doors, has_gates }
 }
 
 // Everything past the end of a row, or below the last one, is outside.
 pub fn Level.tile(self, spot: Spot) -> Tile {
+  claim result == tile_at(@rows, spot)
+
   row = @rows.get(spot.row) else return :outside
   row.get(spot.column) else :outside
+}
+
+spec fn has_ids_below(rows: [List<Tile>], limit: Int) -> Bool {
+  every spot: Spot {
+    if tile_at(rows, spot).id() is some(id) { id < limit }
+  }
+}
+
+proof fn empty_row_adds_nothing(rows: [List<Tile>]) {
+  claim every spot: Spot { tile_at(rows + [[]], spot) == tile_at(rows, spot) }
+  claim every tile: Tile { is_on_map(rows + [[]], tile) == is_on_map(rows, tile) }
+}
+
+proof fn one_more_tile(rows: [List<Tile>], row: [Tile], tile: Tile) {
+  require rows.size <= 1 << 48 and row.size <= 1 << 48
+
+  spec before = rows + [row]
+  spec after = rows + [row + [tile]]
+  spec last = Spot { column: row.size, row: rows.size }
+  claim tile_at(before, last) == :outside and tile_at(after, last) == tile
+  claim every spot: Spot {
+    spot == last or tile_at(after, spot) == tile_at(before, spot)
+  }
+
+  claim every other: Tile {
+    if other != :outside {
+      is_on_map(after, other) == (other == tile or is_on_map(before, other))
+    }
+  }
+}
+
+proof fn row_puts_it_on_map(rows: [List<Tile>], tile: Tile) {
+  require rows.size <= 1 << 48 and every row in rows { row.size <= 1 << 48 }
+  claim if rows.any(row => row.has(tile)) { is_on_map(rows, tile) }
+
+  if rows.find_where(tiles => tiles.has(tile)) is some(row)
+      and rows[row].find(tile) is some(column) {
+    prove tile_at(rows, Spot { column, row }) == tile
+  }
 }

@@ -14,6 +14,10 @@ test "each symbol is read as its tile" {
   expect level.rows[3] == [:drop(:up), :drop(:down), :drop(:left), :drop(:right)]
 }
 
+test "a circuit has gates whether they're open or closed, and a switch isn't one" {
+  expect Level.parse("@*(2}").has_gates == [true, false, true]
+}
+
 test "comments, CR LF and a byte-order mark aren't part of the map" {
   expect Level.parse("\u{feff}; Café @ *\r\n@.\r\n; more\r\n.*\r\n") == Level.parse("@.\n.*")
 }
