@@ -1,11 +1,16 @@
 // How a player moves through a level, and what it means for the exit to be out of reach.
-import ./level { Direction, Item, Level, Spot, Tile }
+import ./level { Direction, Item, Level, Spot, Tile, is_on_map }
 
 // All that decides what the player can do next. A search holds many of these, so the keys that have
 // been picked up and the doors that have been unlocked are one bit each, in `cleared`.
 pub type Position { pub readonly spot: Spot, cleared: List<u64>, is_flipped: [Bool; 3] }
 
 pub fn Position.start(level: Level) -> Position {
+  // She begins with no keys, and with the map as it's written.
+  claim result.spot == level.start
+  claim every letter: u8 { result.keys_held(level, letter) == 0 }
+  claim every spot: Spot { result.tile(level, spot) == level.tile(spot) }
+
   Position { spot: level.start, cleared: [], is_flipped: [false; 3] }
 }
 
@@ -15,6 +20,10 @@ pub fn Position.has_cleared(self, item: Item) -> Bool {
 }
 
 fn Position.clear(edit self, item: Item) {
+  claim every other: Item {
+    @has_cleared(other) == (other.id == item.id or (old self).has_cleared(other))
+  }
+
   @cleared.grow_to(item.id / 64 + 1, 0)
   @cleared[item.id / 64] |= 1 << (item.id % 64)
 }
@@ -71,6 +80,20 @@ pub fn step(level: Level, from: Position, move: Direction) -> Position? {
       and if from.tile(level, to.spot) is :door(door) { from.keys_held(level, door.letter) >= 1 }
   }
 
+  // The tile that she enters decides all that changes, on the map and in her pocket.
+  claim if result is some(to) {
+    every spot: Spot {
+      to.tile(level, spot) == tile_after_entering(level, from, to.spot, spot)
+    }
+  }
+
+  claim if result is some(to) {
+    every letter: u8 {
+      to.keys_held(level, letter)
+        == from.keys_held(level, letter) + keys_gained(from.tile(level, to.spot), letter)
+    }
+  }
+
   if obstacle(level, from, move) is not none { return none }
   var to = Position { ..from, spot: try from.spot.neighbor(move) }
   match from.tile(level, to.spot) {
@@ -82,7 +105,27 @@ pub fn step(level: Level, from: Position, move: Direction) -> Position? {
     :outside | :wall | :floor | :exit | :gate(_, _) | :drop(_) => {}
   }
 
+  proof keys_follow_bits(level, from, to)
   to
+}
+
+// What's at `spot` once she has stepped onto `entered`. A key or a door there becomes floor, and a
+// switch there flips each gate of its own circuit.
+pub spec fn tile_after_entering(level: Level, from: Position, entered: Spot, spot: Spot) -> Tile {
+  match from.tile(level, spot) {
+    :key(_) | :door(_) if spot == entered => :floor
+    :gate(circuit, is_open) if from.tile(level, entered) == :switch(circuit) =>
+      :gate(circuit, not is_open)
+    unchanged => unchanged
+  }
+}
+
+pub spec fn keys_gained(entered: Tile, letter: u8) -> Int {
+  match entered {
+    :key(key) if key.letter == letter => 1
+    :door(door) if door.letter == letter => -1
+    else => 0
+  }
 }
 
 // Where a route ends, or none if any of its moves isn't legal.
@@ -111,6 +154,61 @@ pub spec fn leads_to_dead_end(level: Level, from: Position, route: [Direction]) 
 pub spec fn is_shortest_to_exit(level: Level, from: Position, route: [Direction]) -> Bool {
   leads_to_exit(level, from, route) and every other: AnyRoute {
     if other.moves.size < route.size { not leads_to_exit(level, from, other.moves) }
+  }
+}
+
+// Ids are distinct, so setting an item's bit changes the count of keys by that item alone.
+proof fn keys_follow_bits(level: Level, from: Position, to: Position) {
+  spec entered = from.tile(level, to.spot)
+
+  require every item: Item {
+    to.has_cleared(item) == (entered.id() == item.id or from.has_cleared(item))
+  }
+
+  claim every letter: u8 {
+    to.keys_held(level, letter) == from.keys_held(level, letter) + keys_gained(entered, letter)
+  }
+
+  if entered is :key(item) | :door(item) {
+    prove is_on_map(level.rows, entered)
+    prove every other in level.keys {
+      if other.id == item.id { entered == :key(other) }
+    } by {
+      prove level.keys.count_of(other) > 0
+      prove is_on_map(level.rows, :key(other))
+    }
+
+    prove every other in level.doors {
+      if other.id == item.id { entered == :door(other) }
+    } by {
+      prove level.doors.count_of(other) > 0
+      prove is_on_map(level.rows, :door(other))
+    }
+
+    prove level.keys.count_of(item) == Int(entered is :key(_))
+    prove level.doors.count_of(item) == Int(entered is :door(_))
+    prove every letter: u8 {
+      to.keys_held(level, letter) == from.keys_held(level, letter) + keys_gained(entered, letter)
+    } by {
+      one_more_cleared(level.keys, from, to, item, letter)
+      one_more_cleared(level.doors, from, to, item, letter)
+    }
+  }
+}
+
+proof fn one_more_cleared(items: [Item], from: Position, to: Position, item: Item, letter: u8) {
+  require not from.has_cleared(item)
+  require every other in items {
+    to.has_cleared(other) == (other == item or from.has_cleared(other))
+  }
+
+  claim items.count(other => other.letter == letter and to.has_cleared(other))
+    == items.count(other => other.letter == letter and from.has_cleared(other))
+      + if item.letter == letter { items.count_of(item) } else { 0 }
+  decreases items.size
+
+  if items.size > 0 {
+    one_more_cleared(items[..items.size - 1], from, to, item, letter)
   }
 }
 

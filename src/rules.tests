@@ -32,6 +32,12 @@ test "a level can have more keys and doors than a word has bits" {
   expect last_obstacle(text, ">".repeat(201)) == :locked_door('a')
 }
 
+test "the order that keys are taken in makes no difference to the position" {
+  // The last two keys have their bits in different words.
+  level = Level.parse("{"a".repeat(63)}*\nb@c")
+  expect position_after(level, moves("<>><")) == position_after(level, moves("><<>"))
+}
+
 test "each step onto a switch flips the gates of its circuit" {
   expect last_obstacle("@)*", ">") == :closed_gate
   expect last_obstacle("@1)*", ">>") is none
