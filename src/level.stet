@@ -11,6 +11,12 @@ pub data Spot { column: Size, row: Size }
 
 // Returns none past the map's top or left edge.
 pub fn Spot.neighbor(self, direction: Direction) -> Spot? {
+  spec column = @column + Int(direction == :right) - Int(direction == :left)
+  spec row = @row + Int(direction == :down) - Int(direction == :up)
+  claim every spot: Spot {
+    (result == spot) == (spot.column == column and spot.row == row)
+  }
+
   Spot { column: try Size.of(@column + direction.columns), row: try Size.of(@row + direction.rows) }
 }
 

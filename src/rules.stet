@@ -46,8 +46,32 @@ pub fn is_at_exit(level: Level, position: Position) -> Bool { level.tile(positio
 
 pub type Obstacle = finished | wall | locked_door(letter: u8) | closed_gate | one_way
 
+pub spec fn Obstacle.prevents(self, level: Level, from: Position, move: Direction) -> Bool {
+  here = level.tile(from.spot)
+  ahead: Tile = if from.spot.neighbor(move) is some(spot) {
+    from.tile(level, spot)
+  } else {
+    :outside
+  }
+
+  match self {
+    :finished => here is :exit
+    :wall => ahead is :wall | :outside
+    :locked_door(letter) =>
+      ahead is :door(door) and door.letter == letter and from.keys_held(level, letter) <= 0
+    :closed_gate => ahead is :gate(_, false)
+    :one_way => (here is :drop(way) and way != move) or (ahead is :drop(way) and way != move)
+  }
+}
+
 // Returns what prevents a move, or none if it's legal.
 pub fn obstacle(level: Level, from: Position, move: Direction) -> Obstacle? {
+  // Refusing a fair move would make a good level look hopeless.
+  claim if result is some(reason) { reason.prevents(level, from, move) }
+  claim every reason: Obstacle {
+    if reason.prevents(level, from, move) { result is not none }
+  }
+
   if is_at_exit(level, from) { return :finished }
   if level.tile(from.spot) is :drop(way) and way != move { return :one_way }
 
@@ -209,6 +233,28 @@ proof fn one_more_cleared(items: [Item], from: Position, to: Position, item: Ite
 
   if items.size > 0 {
     one_more_cleared(items[..items.size - 1], from, to, item, letter)
+  }
+}
+
+// No walk opens more doors of a letter than it has found keys for.
+pub proof fn keys_are_never_owed(level: Level, from: Position, route: [Direction], letter: u8) {
+  require from.keys_held(level, letter) >= 0
+  claim if replay(level, from, route) is some(end) { end.keys_held(level, letter) >= 0 }
+  decreases route.size
+
+  if route.size > 0 and step(level, from, route[0]) is some(next) {
+    keys_are_never_owed(level, next, route[1..], letter)
+  }
+}
+
+// No walk brings back a key that was taken, or locks a door that was opened.
+pub proof fn floor_stays_floor(level: Level, from: Position, route: [Direction], spot: Spot) {
+  require from.tile(level, spot) == :floor
+  claim if replay(level, from, route) is some(end) { end.tile(level, spot) == :floor }
+  decreases route.size
+
+  if route.size > 0 and step(level, from, route[0]) is some(next) {
+    floor_stays_floor(level, next, route[1..], spot)
   }
 }
 
