@@ -108,4 +108,13 @@ pub fn Survey.route_to_exit(self) -> List<Direction>? {
   @graph.route_to(exit)
 }
 
-pub fn Survey.distance_to_exit(self) -> Size? { @graph.distances[try @nearest_exit] }
+pub fn Survey.distance_to_exit(self) -> Size? {
+  claim (result is not none) == (@verdict() == :attainable)
+  claim if result is some(distance) {
+    @route_to_exit() is some(route)
+      and route.size == distance
+      and is_shortest_to_exit(@graph.level.value, @graph.origin(), route)
+  }
+
+  @graph.distances[try @nearest_exit]
+}
