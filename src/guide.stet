@@ -19,6 +19,7 @@ pub spec fn leads_to(goal: Goal, level: Level, from: Position, route: [Direction
   }
 }
 
+// What's true of the route, if there is one. `agrees_with` says when there may be none.
 pub spec fn Guide.holds_from(self, level: Level, from: Position) -> Bool {
   if self is :leading(goal, route, is_shortest) {
     leads_to(goal, level, from, route) and every other: AnyRoute {
@@ -29,6 +30,22 @@ pub spec fn Guide.holds_from(self, level: Level, from: Position) -> Bool {
   }
 }
 
+// It keeps her waiting only while it's too early to say, and gives up only once the search has
+// ended without finding a route.
+pub spec fn Guide.agrees_with(self, survey: Survey, dead_end: DeadEnd?) -> Bool {
+  match self {
+    :planning(:exit) => survey.verdict() is none
+    :planning(:dead_end) => dead_end is none
+    :no_route(:exit) => survey.verdict() is some(:hopeless | :unknown)
+    :no_route(:dead_end) => dead_end is some(:nowhere | :unknown)
+    :off | :leading(_, _, _) => true
+  }
+}
+
+pub spec fn Guide.goal(self) -> Goal? {
+  if self is :planning(goal) | :leading(goal, _, _) | :no_route(goal) { goal } else { none }
+}
+
 // Picks a route from what's known so far, or keeps planning if it's too early.
 pub fn plan(goal: Goal, survey: Survey, dead_end: DeadEnd?) -> Guide {
   proved require if dead_end is some(found) {
@@ -36,6 +53,7 @@ pub fn plan(goal: Goal, survey: Survey, dead_end: DeadEnd?) -> Guide {
   }
 
   claim result.holds_from(survey.graph.level.value, survey.graph.origin())
+  claim result.agrees_with(survey, dead_end) and result.goal() == goal
 
   match goal {
     :exit => match survey.route_to_exit() {

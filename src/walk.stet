@@ -29,12 +29,20 @@ pub type Walk {
   }
   claim every visit in @trail { is_true_of(visit.verdict, @level.value, visit.position) }
   claim @survey.is_about(@level.value, @trail[@moves.size].position)
-  claim if @trail[@moves.size].verdict == :unknown { @survey.has_run_out() }
+  claim lamp_agrees_with(@trail[@moves.size].verdict, @survey)
+  claim (@dead_end is not none) == @survey.is_finished()
+  claim if @dead_end is some(:unknown | :nearest_known(_)) { @survey.has_run_out() }
   claim if @dead_end is some(found) { found.holds_from(@level.value, @trail[@moves.size].position) }
   claim @guide.holds_from(@level.value, @trail[@moves.size].position)
+  claim @guide.agrees_with(@survey, @dead_end)
   claim if @probe is some(probe) {
     probe.at < @moves.size and probe.survey.is_about(@level.value, @trail[probe.at].position)
   }
+
+// The lamp shows the survey's verdict, unless it already had a definite one.
+spec fn lamp_agrees_with(lamp: Verdict?, survey: Survey) -> Bool {
+  lamp == survey.verdict() or lamp is some(:attainable | :hopeless)
+}
 
 pub spec fn Walk.is_unjudged(self) -> Bool {
   @trail.all(visit => visit.verdict is none)
@@ -98,10 +106,6 @@ pub fn Walk.go_back_to(edit self, steps: Size) {
 pub fn Walk.set_budget(edit self, budget: Budget) {
   claim @survey.budget == budget and @moves == old @moves
 
-  for edit visit in @trail {
-    if visit.verdict == :unknown { visit.verdict = none }
-  }
-
   @survey_from(@moves.size, budget)
 }
 
@@ -110,6 +114,12 @@ fn Walk.survey_from(edit self, steps: Size, budget: Budget) {
 
   @moves.truncate(steps)
   @trail.truncate(steps + 1)
+  if budget != @survey.budget {
+    for edit visit in @trail {
+      if visit.verdict == :unknown { visit.verdict = none }
+    }
+  }
+
   if @trail[steps].verdict == :unknown { @trail[steps].verdict = none }
   @survey = Survey.new(@level, @trail[steps].position, budget)
   @dead_end = none
@@ -117,7 +127,11 @@ fn Walk.survey_from(edit self, steps: Size, budget: Budget) {
   @probe = none
 }
 
-pub fn Walk.lead_to(edit self, goal: Goal) { @guide = plan(goal, @survey, @dead_end) }
+pub fn Walk.lead_to(edit self, goal: Goal) {
+  claim @guide.goal() == goal
+
+  @guide = plan(goal, @survey, @dead_end)
+}
 
 pub fn Walk.dismiss_guide(edit self) { @guide = :off }
 
@@ -172,14 +186,17 @@ pub fn Walk.explore(edit self, effort: Size) {
 }
 
 fn Walk.explore_ahead(edit self, effort: Size) {
+  require @dead_end is none
+
   @survey.advance(effort)
-  if @trail[@moves.size].verdict is none { @trail[@moves.size].verdict = @survey.verdict() }
+  lamp = @trail[@moves.size].verdict else @survey.verdict()
+  @trail[@moves.size].verdict = lamp
   if @survey.is_finished() {
     // The lamp may know more than this survey, if the budget has been lowered.
-    @dead_end = if @lamp() == :hopeless { :nearest([]) } else { find_dead_end(@survey.graph) }
+    @dead_end = if lamp == :hopeless { :nearest([]) } else { find_dead_end(@survey.graph) }
   }
 
-  if @guide is :planning(goal) { @lead_to(goal) }
+  if @guide is :planning(goal) { @guide = plan(goal, @survey, @dead_end) }
 }
 
 fn Walk.explore_behind(edit self, effort: Size) {
