@@ -124,6 +124,21 @@ test "the guide tells a level with no dead end from one that's too large to be s
   expect screen.press("d").contains("2 steps, maybe not the shortest")
 }
 
+test "the guide tells an exit that's out of reach from one that lies past the budget" {
+  var screen = Screen.new("@....#*", budget: 4)
+  expect screen.press("x").contains(
+    each("The budget ran out before a route to the exit", "Exit      not found in budget")
+  )
+  expect screen.press("+x").contains("No route reaches the exit.")
+
+  // The lamp remembers what the smaller budget can't show.
+  expect screen.press("--x").contains(each("No route reaches the exit.", "Exit      out of reach"))
+  screen = Screen.new("@....*", budget: 8)
+  screen.wait()
+  expect screen.press("-x")
+    .contains(each("ATTAINABLE", "The budget ran out before a route to the exit"))
+}
+
 fn moves_in(word: Str) -> List<Direction> {
   (arrow, times) = word.cut_text("×")
   move = Direction.all.first_where(way => way.arrow == arrow) else panic("not an arrow")

@@ -1,7 +1,8 @@
 // What the tool says about a walk.
+import ./dead_ends { DeadEnd }
 import ./guide { Goal }
 import ./level { Direction }
-import ./rules { Obstacle, is_at_exit }
+import ./rules { Obstacle, is_at_exit, is_hopeless }
 import ./walk { Walk }
 
 pub fn steps(count: Size) -> Text { count.with_noun("step", "steps") }
@@ -73,6 +74,8 @@ pub fn situation(walk: Walk) -> Text {
 
 // Returns none if the guide has nothing to say, as when she has arrived.
 pub fn guidance(walk: Walk) -> Text? {
+  claim if walk.guide is :no_route(_) { result is some(text) and gives_true_reason(text, walk) }
+
   match walk.guide {
     :off | :leading(_, [], _) => none
     :planning(goal) => "Looking for a route to {goal_name(goal)}…"
@@ -84,6 +87,14 @@ pub fn guidance(walk: Walk) -> Text? {
       "There's no dead end. Whatever you do from here, the exit stays attainable."
     :no_route(goal) => "The budget ran out before a route to {goal_name(goal)} was found."
   }
+}
+
+spec fn gives_true_reason(text: Str, walk: Walk) -> Bool {
+  (text.starts_with("The budget ran out") and walk.survey.has_run_out())
+    or (text.starts_with("No route reaches the exit.")
+      and is_hopeless(walk.level.value, walk.position()))
+    or (text.starts_with("There's no dead end.")
+      and DeadEnd.nowhere.holds_from(walk.level.value, walk.position()))
 }
 
 // Writes a run of the same move once, as in "→×3 ↓".
@@ -100,12 +111,24 @@ table goal_name(goal: Goal) -> Str {
 }
 
 pub fn exit_distance(walk: Walk) -> Text {
+  claim (walk.survey.distance_to_exit() is some(distance) and result == distance_away(distance))
+    or (result == "out of reach" and is_hopeless(walk.level.value, walk.position()))
+    or (result == "not found in budget" and walk.survey.has_run_out())
+    or (result == "…" and walk.is_exploring())
+
   if walk.survey.distance_to_exit() is some(distance) { return distance_away(distance) }
   if walk.lamp() == :hopeless { return "out of reach" }
   if walk.survey.is_finished() { "not found in budget" } else { "…" }
 }
 
 pub fn dead_end_distance(walk: Walk) -> Text {
+  claim (walk.dead_end is some(:nearest(route)) and result == distance_away(route.size))
+    or (walk.dead_end is some(:nearest_known(route)) and result == "within {steps(route.size)}")
+    or (result == "none from here"
+      and DeadEnd.nowhere.holds_from(walk.level.value, walk.position()))
+    or (result == "not found in budget" and walk.survey.has_run_out())
+    or (result == "…" and walk.is_exploring())
+
   match walk.dead_end else return "…" {
     :nearest(route) => distance_away(route.size)
     :nearest_known(route) => "within {steps(route.size)}"
