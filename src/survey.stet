@@ -34,6 +34,13 @@ pub spec fn Survey.has_run_out(self) -> Bool {
   @graph.explored == @budget and @graph.positions.size > @budget
 }
 
+// A survey from this position spends this whole budget, and still can't say.
+pub spec fn is_beyond_budget(level: Level, position: Position, budget: Budget) -> Bool {
+  any survey: Survey {
+    survey.is_about(level, position) and survey.budget == budget and survey.verdict() == :unknown
+  }
+}
+
 pub fn Survey.new(take level: Frozen<Level>, take origin: Position, budget: Budget) -> Survey {
   claim result.is_about(level.value, origin) and result.budget == budget
 

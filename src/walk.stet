@@ -4,7 +4,7 @@ import ./dead_ends { DeadEnd, find_dead_end }
 import ./guide { Goal, Guide, guide_keeps_up, plan }
 import ./level { Direction, Level }
 import ./rules { Position, hopeless_stays_hopeless, is_hopeless, step }
-import ./survey { Budget, Survey, Verdict, is_true_of }
+import ./survey { Budget, Survey, Verdict, is_beyond_budget, is_true_of }
 
 // The verdict is none until the position has been judged, which a fast walker may not wait for.
 pub data Visit { position: Position, verdict: Verdict? = none }
@@ -28,6 +28,11 @@ pub type Walk {
     step(@level.value, @trail[at].position, move) == @trail[at + 1].position
   }
   claim every visit in @trail { is_true_of(visit.verdict, @level.value, visit.position) }
+  claim every visit in @trail {
+    if visit.verdict == :unknown {
+      is_beyond_budget(@level.value, visit.position, @survey.budget)
+    }
+  }
   claim @survey.is_about(@level.value, @trail[@moves.size].position)
   claim lamp_agrees_with(@trail[@moves.size].verdict, @survey)
   claim (@dead_end is not none) == @survey.is_finished()
@@ -36,7 +41,9 @@ pub type Walk {
   claim @guide.holds_from(@level.value, @trail[@moves.size].position)
   claim @guide.agrees_with(@survey, @dead_end)
   claim if @probe is some(probe) {
-    probe.at < @moves.size and probe.survey.is_about(@level.value, @trail[probe.at].position)
+    probe.at < @moves.size
+      and probe.survey.is_about(@level.value, @trail[probe.at].position)
+      and probe.survey.budget == @survey.budget
   }
 
 // The lamp shows the survey's verdict, unless it already had a definite one.
@@ -105,6 +112,9 @@ pub fn Walk.go_back_to(edit self, steps: Size) {
 // Definite verdicts stand, since they don't depend on the budget.
 pub fn Walk.set_budget(edit self, budget: Budget) {
   claim @survey.budget == budget and @moves == old @moves
+  claim every at, visit in old @trail {
+    if visit.verdict is some(:attainable | :hopeless) { @trail[at].verdict == visit.verdict }
+  }
 
   @survey_from(@moves.size, budget)
 }
