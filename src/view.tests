@@ -65,6 +65,12 @@ test "the lamp says unknown when the budget runs out" {
   expect screen.press("r").contains("nothing to rewind")
 }
 
+test "a rewind that's in doubt says so" {
+  var screen = Screen.new("*@>...>..", budget: 3)
+  expect screen.press("llllll").contains("Spoiled by step 5 (→ took a drop) or an earlier one.")
+  expect screen.press("r").contains(each("UNKNOWN", "before step 5", "It may have been spoiled"))
+}
+
 test "+ and - change the budget, within the numbers that it can be" {
   var screen = Screen.new("@....#*", budget: 4)
   expect screen.press("+").contains(each("HOPELESS", "Budget    8 "))

@@ -154,7 +154,7 @@ pub type Blame =
 
 // Returns none unless some position on the trail is known to be hopeless.
 pub fn Walk.blame(self) -> Blame? {
-  claim if @lamp() == :hopeless { result is not none }
+  claim (result is not none) == @trail.any(visit => visit.verdict == :hopeless)
   claim if result == :from_the_start { is_hopeless(@level.value, Position.start(@level.value)) }
   claim if result is some(:step(number) | :step_or_earlier(number)) {
     1 <= number <= @moves.size and is_hopeless(@level.value, @trail[number].position)
@@ -162,6 +162,10 @@ pub fn Walk.blame(self) -> Blame? {
 
   claim if result is some(:step(number)) {
     not is_hopeless(@level.value, @trail[number - 1].position)
+  }
+
+  claim if result is some(:step_or_earlier(number)) {
+    is_beyond_budget(@level.value, @trail[number - 1].position, @survey.budget)
   }
 
   first = try @first_hopeless()
@@ -176,6 +180,18 @@ fn Walk.first_hopeless(self) -> Size? { @trail.find_where(visit => visit.verdict
 pub fn Walk.rewind(edit self) {
   claim if (old self).blame() is some(:step(number)) {
     @moves == (old @moves)[..number - 1] and not is_hopeless(@level.value, @position())
+  }
+
+  // Where it's in doubt, it lands on the last position before any that's known to be hopeless.
+  claim if (old self).blame() is some(:step_or_earlier(number)) {
+    @moves == (old @moves)[..number - 1]
+      and is_beyond_budget(@level.value, @position(), @survey.budget)
+  }
+
+  claim if (old self).blame() is some(:step(_) | :step_or_earlier(_)) {
+    @blame() is none
+  } else {
+    identical(self, old self)
   }
 
   if @blame() is some(:step(number) | :step_or_earlier(number)) { @go_back_to(number - 1) }

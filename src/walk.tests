@@ -42,6 +42,13 @@ test "a step isn't blamed for certain while the position before it is unknown" {
   expect walk.blame() == :step(1)
 }
 
+test "a rewind that's in doubt lands just before the first step that's known to be hopeless" {
+  var walk = hurried_walk("*@>...>..", ">>>>>>", budget: 3)
+  walk.rewind()
+  walk.settle()
+  expect walk.moves == moves(">>>>") and walk.lamp() == :unknown and walk.blame() is none
+}
+
 test "a larger budget settles an unknown, and a smaller one unsettles nothing" {
   var walk = hurried_walk("@....*", "", budget: 2)
   expect walk.lamp() == :unknown
