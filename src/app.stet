@@ -2,7 +2,7 @@
 import ./editor { Editor }
 import ./guide { Goal }
 import ./level { Direction, Level, Spot, spot_in_source }
-import ./rules { obstacle }
+import ./rules { obstacle, step }
 import ./survey { Budget }
 import ./walk { Walk }
 import ./wording
@@ -11,6 +11,19 @@ import ./wording
 pub data Bookmark { moves: List<Direction>, budget: Budget }
 
 pub type Stage = walking(Walk) | no_level(problem: Text, Bookmark)
+
+// It has the bookmark's budget, and its moves up to the first that isn't legal any more. While
+// there's no level, it keeps them all.
+pub spec fn Stage.resumes(self, bookmark: Bookmark) -> Bool {
+  match self {
+    :walking(walk) => walk.survey.budget == bookmark.budget
+      and walk.moves.is_prefix_of(bookmark.moves)
+      and if bookmark.moves.get(walk.moves.size) is some(next) {
+        step(walk.level.value, walk.position(), next) is none
+      }
+    :no_level(_, kept) => kept == bookmark
+  }
+}
 
 pub data Draft {
   editor: Editor,
@@ -31,12 +44,15 @@ pub type App {
 }
   // A Walk's verdicts are true of its own level, so this makes them true of the latest text.
   claim if @stage is :walking(walk) { @source is some(text) and level_in(text) == walk.level.value }
+  claim if @source is some(text) and level_in(text) is not none { @stage is :walking(_) }
 
 fn level_in(text: Str) -> Level? {
   Level.parse(text) catch _ { none }
 }
 
 pub fn App.new(file_name: Str, source: Str, budget: Budget) -> App {
+  claim result.source == source and result.stage.resumes(Bookmark { moves: [], budget })
+
   App { file_name, source, stage: Stage.new(source, Bookmark { moves: [], budget }) }
 }
 
@@ -44,10 +60,13 @@ pub fn App.new(file_name: Str, source: Str, budget: Budget) -> App {
 fn Stage.new(source: Str, bookmark: Bookmark) -> Stage {
   claim (result is :walking(_)) == (level_in(source) is not none)
   claim if result is :walking(walk) { level_in(source) == walk.level.value and walk.is_unjudged() }
+  claim result.resumes(bookmark)
 
   level = Level.parse(source) catch mistake { return :no_level(mistake.message(), bookmark) }
   var walk = Walk.new(level, bookmark.budget)
-  for move in bookmark.moves {
+  for done, move in bookmark.moves {
+    invariant walk.moves == bookmark.moves[..done]
+
     if not walk.go(move) { break }
   }
 
@@ -55,6 +74,8 @@ fn Stage.new(source: Str, bookmark: Bookmark) -> Stage {
 }
 
 fn Stage.bookmark(self) -> Bookmark {
+  claim @resumes(result) and if self is :walking(walk) { result.moves == walk.moves }
+
   match self {
     :walking(walk) => Bookmark { moves: copy walk.moves, budget: walk.survey.budget }
     :no_level(_, bookmark) => bookmark
@@ -65,6 +86,8 @@ fn Stage.bookmark(self) -> Bookmark {
 pub fn App.load(edit self, source: Str) {
   claim @source == source
   claim if old @source != source and @stage is :walking(walk) { walk.is_unjudged() }
+  claim if old @source == source { identical(self, old self) }
+  claim @stage.resumes((old @stage).bookmark())
 
   if @source == source { return }
   bookmark = @stage.bookmark()
@@ -79,6 +102,8 @@ pub fn App.load(edit self, source: Str) {
 
 // The file may hold anything by now, so the verdicts go.
 pub fn App.lose_file(edit self, problem: Str) {
+  claim @stage is :no_level(_, _) and @stage.resumes((old @stage).bookmark())
+
   if @source is not none { @notice.clear() }
   @stage = :no_level(problem, @stage.bookmark())
   @source = none

@@ -39,6 +39,14 @@ test "the walk is retraced only as far as it's still legal" {
   expect app.notice.ends_with("Step 2 is no longer possible, so the walk stops before it.")
 }
 
+test "an edit keeps the budget, and the retraced steps take what's there now" {
+  var app = app_after("@...*", ">>>")
+  app.obey(:halve_budget)
+  (edited, retraced) = each(("@aA.*", ">>>"), ("@aAA*", ">>"), ("@*...", ">"), ("*..@", ""))
+  app.load(edited)
+  expect app.walk().moves == moves(retraced) and app.walk().survey.budget == 500
+}
+
 test "reading the same text again changes nothing" {
   var app = app_after("@..*", ">")
   app.load("@..*")

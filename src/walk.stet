@@ -56,6 +56,7 @@ pub spec fn Walk.is_unjudged(self) -> Bool {
     and @survey.graph.explored == 0
     and @dead_end is none
     and @guide is :off
+    and @probe is none
 }
 
 pub fn Walk.new(take level: Level, budget: Budget) -> Walk {
@@ -85,7 +86,7 @@ pub fn Walk.lamp(self) -> Verdict? {
 pub fn Walk.go(edit self, move: Direction) -> ignorable Bool {
   claim result == (step(@level.value, (old self).position(), move) is not none)
   claim @moves == if result { old @moves + [move] } else { old @moves }
-  claim @level == old @level
+  claim @level == old @level and @survey.budget == old @survey.budget
   claim if (old self).is_unjudged() { @is_unjudged() }
 
   position = step(@level.value, @position(), move) else return false
