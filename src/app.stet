@@ -175,6 +175,12 @@ pub fn App.obey(edit self, command: Command) {
 // Returns a notice, if there's something to say.
 fn obey(edit walk: Walk, command: Command) -> Text? {
   claim walk.level == old walk.level
+  claim command is :double_budget | :halve_budget or walk.survey.budget == old walk.survey.budget
+
+  // A route is followed key for key, and what's left of it stays on show.
+  claim if command is :follow_guide and (old walk.guide).route().first() is some(move) {
+    walk.moves == old walk.moves + [move] and walk.guide.route() == (old walk.guide).route()[1..]
+  }
 
   match command {
     :go(move) => {

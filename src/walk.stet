@@ -88,6 +88,9 @@ pub fn Walk.go(edit self, move: Direction) -> ignorable Bool {
   claim @moves == if result { old @moves + [move] } else { old @moves }
   claim @level == old @level and @survey.budget == old @survey.budget
   claim if (old self).is_unjudged() { @is_unjudged() }
+  claim if old @guide is :leading(goal, route, is_shortest) and route.first() == move {
+    result and @guide == :leading(goal, route[1..], is_shortest)
+  }
 
   position = step(@level.value, @position(), move) else return false
   proof hopeless_stays_hopeless(@level.value, @position(), move)
