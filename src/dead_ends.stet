@@ -70,10 +70,13 @@ fn judge_all(graph: Graph) -> List<Verdict> {
   while not pending.is_empty() {
     invariant is_well_founded(graph, verdicts)
     invariant every at in 0..verdicts.size { pending.has(at) or has_spread(graph, verdicts, at) }
+    decreases pending.size + hope_to_gain(verdicts)
 
     to = pending.remove(pending.size - 1)
     verdict = verdicts[to]
+    spec work_left = pending.size + hope_to_gain(verdicts)
     for done, link in graph.entrances[to] {
+      invariant pending.size + hope_to_gain(verdicts) <= work_left
       invariant is_well_founded(graph, verdicts) and verdicts[to] == verdict
       invariant every at in 0..verdicts.size {
         at == to or pending.has(at) or has_spread(graph, verdicts, at)
@@ -123,6 +126,11 @@ spec fn is_well_founded(graph: Graph, verdicts: [Verdict]) -> Bool {
         not is_hopeless(graph.level.value, graph.positions.key_at(at))
       })
   }
+}
+
+// A position is pending again only when it gains hope, so this limits the spreading.
+spec fn hope_to_gain(verdicts: [Verdict]) -> Int {
+  verdicts.sum(verdict => hope(:attainable) - hope(verdict))
 }
 
 spec fn has_spread(graph: Graph, verdicts: [Verdict], to: Int) -> Bool {

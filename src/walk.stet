@@ -44,6 +44,8 @@ pub type Walk {
     probe.at < @moves.size
       and probe.survey.is_about(@level.value, @trail[probe.at].position)
       and probe.survey.budget == @survey.budget
+      and @trail[probe.at].verdict is none
+      and not probe.survey.is_finished()
   }
 
 // The lamp shows the survey's verdict, unless it already had a definite one.
@@ -201,12 +203,29 @@ pub fn Walk.rewind(edit self) {
   if @blame() is some(:step(number) | :step_or_earlier(number)) { @go_back_to(number - 1) }
 }
 
-pub fn Walk.is_exploring(self) -> Bool { @dead_end is none or @blame() == :searching }
+pub fn Walk.is_exploring(self) -> Bool {
+  claim result
+    == (@lamp() is none or @dead_end is none or @guide is :planning(_) or @blame() == :searching)
+
+  @dead_end is none or @blame() == :searching
+}
+
+// A limit on how many positions may still be explored, if she stays where she is.
+pub spec fn Walk.work_left(self) -> Int {
+  budget = @survey.budget
+  unjudged = @trail.sum(visit => if visit.verdict is none { budget } else { 0 })
+  probed = if @probe is some(probe) { probe.survey.graph.explored } else { 0 }
+  budget - @survey.graph.explored + unjudged - probed
+}
 
 // Explores up to `effort` positions, from the current one until that's settled, and then from
 // earlier ones if there's a step to blame.
 pub fn Walk.explore(edit self, effort: Size) {
   claim @moves == old @moves
+
+  // The exploring comes to an end.
+  claim terminates
+  claim if (old self).is_exploring() and effort > 0 { 0 <= @work_left() < (old self).work_left() }
 
   if @dead_end is none {
     @explore_ahead(effort)
@@ -230,6 +249,8 @@ fn Walk.explore_ahead(edit self, effort: Size) {
 }
 
 fn Walk.explore_behind(edit self, effort: Size) {
+  claim if (old self).blame() == :searching and effort > 0 { @work_left() < (old self).work_left() }
+
   var probe = @probe.take() else @next_probe() else return
   probe.survey.advance(effort)
   if probe.survey.verdict() is some(verdict) {
@@ -241,6 +262,9 @@ fn Walk.explore_behind(edit self, effort: Size) {
 
 // Halves the run of unjudged positions that comes before the first hopeless one.
 fn Walk.next_probe(self) -> Probe? {
+  claim if @blame() == :searching { result is not none }
+  claim if result is some(probe) { probe.at < @moves.size and @trail[probe.at].verdict is none }
+
   end = try @first_hopeless()
   start = @trail[..end].find_last_where(visit => visit.verdict is not none).map(at => at + 1) else 0
   if start == end { return none }
