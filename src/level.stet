@@ -106,8 +106,33 @@ pub fn Mistake.message(self) -> Text {
   }
 }
 
+// The legend in README.md.
+pub spec fn Tile.is_written_as(self, symbol: Char) -> Bool {
+  match self {
+    :outside => symbol == ' '
+    :wall => symbol == '#'
+    :floor => symbol is '.' | '@'
+    :exit => symbol == '*'
+    :key(key) => symbol is 'a'..='z' and symbol != 'v' and key.letter == Int(symbol)
+    :door(door) =>
+      symbol is 'A'..='Z' and symbol != 'V' and door.letter == Int(symbol.lower_ascii())
+    :switch(circuit) => Int(symbol) == "123"[circuit]
+    :gate(circuit, true) => Int(symbol) == "([\{"[circuit]
+    :gate(circuit, false) => Int(symbol) == ")]}"[circuit]
+    :drop(:up) => symbol == '^'
+    :drop(:down) => symbol == 'v'
+    :drop(:left) => symbol == '<'
+    :drop(:right) => symbol == '>'
+  }
+}
+
 // `id` is used only if the tile is a key or a door.
 pub fn Tile.from_symbol(symbol: Char, id: u32) -> Tile? {
+  claim if result is some(tile) { tile.is_written_as(symbol) }
+  claim every tile: Tile {
+    if tile.is_written_as(symbol) { result is not none }
+  }
+
   byte = try u8.of(Int(symbol))
   match byte {
     ' ' => :outside
@@ -143,14 +168,39 @@ pub fn spot_in_source(text: Str, spot: Spot) -> Spot {
   Spot { ..spot, row }
 }
 
+// There's a row for each line that isn't a comment, with a tile for each of its symbols.
+pub spec fn is_map_of(rows: [List<Tile>], lines: [Str]) -> Bool {
+  rows.size == map_lines(lines).size
+    and every at, line in map_lines(lines) { is_row_of(rows[at], line.chars.remaining()) }
+}
+
+pub spec fn map_lines(lines: [Str]) -> [Str] { lines.filter(line => not line.starts_with(";")) }
+
+spec fn is_row_of(row: [Tile], symbols: [Char]) -> Bool {
+  row.size == symbols.size and every at, tile in row { tile.is_written_as(symbols[at]) }
+}
+
+pub spec fn is_start_in(lines: [Str], spot: Spot) -> Bool {
+  map_lines(lines).get(spot.row) is some(line) and line.chars.remaining().get(spot.column) == '@'
+}
+
 pub fn Level.parse(text: Str) -> Level {
+  claim if succeeds {
+    is_map_of(result.rows, source_lines(text)) and is_start_in(source_lines(text), result.start)
+  }
+
+  lines = source_lines(text)
   var rows = List<List<Tile>>(), keys = List<Item>(), doors = List<Item>()
   var start: Spot? = none, has_gates = [false; 3]
-  for index, line in source_lines(text) {
+  for index, line in lines {
+    invariant is_map_of(rows, lines[..index])
+    invariant if start is some(spot) { is_start_in(lines[..index], spot) }
     invariant lists_every_item(rows, keys, doors) and notes_every_gate(rows, has_gates)
     invariant has_distinct_ids(rows) and has_ids_below(rows, keys.size + doors.size)
     invariant if start is some(spot) { tile_at(rows, spot) == :floor }
 
+    prove map_lines(lines[..index + 1])
+      == map_lines(lines[..index]) + if is_comment(line) { [] } else { [line] }
     if is_comment(line) { continue }
 
     proof empty_row_adds_nothing(rows)
@@ -158,7 +208,8 @@ pub fn Level.parse(text: Str) -> Level {
     for column, symbol in line.char_list() {
       spec map = rows + [row]
 
-      invariant row.size == column
+      invariant is_row_of(row, line.chars.remaining()[..column])
+      invariant if start is some(spot) { is_start_in(lines[..index + 1], spot) }
       invariant lists_every_item(map, keys, doors) and notes_every_gate(map, has_gates)
       invariant has_distinct_ids(map) and has_ids_below(map, keys.size + doors.size)
       invariant if start is some(spot) { tile_at(map, spot) == :floor }
