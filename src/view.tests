@@ -1,4 +1,5 @@
 // A Session runs the view with no terminal.
+import random
 import ./level { Direction }
 import ./model { Game, random_level }
 import ./survey { Budget }
@@ -161,6 +162,78 @@ test "the arrows on the screen replay in the plain model, key for key" (seed: u6
 
     end = Game.new(text).after_route(route) else panic("the route has an illegal move")
     expect end.distance_to_exit() == if key == "x" { 0 } else { none }
+  }
+}
+
+// A designer's session in the plain model.
+data Playtest { text: Text, budget: Int, moves: List<Direction> = [] }
+
+fn Playtest.game(self) -> Game {
+  Game.new(@text).after_route(@moves) else panic("the walk isn't legal")
+}
+
+fn Playtest.drop_illegal_moves(edit self) {
+  while Game.new(@text).after_route(@moves) is none { _ = @moves.pop() }
+}
+
+fn Playtest.press(edit self, key: u8) {
+  match key {
+    'h' => @moves.push(:left)
+    'j' => @moves.push(:down)
+    'k' => @moves.push(:up)
+    'l' => @moves.push(:right)
+    'u' => _ = @moves.pop()
+    '+' => @budget *= 2
+    '-' => @budget -= @budget / 2
+    else => {}
+  }
+
+  @drop_illegal_moves()
+}
+
+// The start, the exit and the ends of the lines are left alone.
+fn Playtest.overwrite(edit self, at: Size, symbol: u8) {
+  if "@*\n".has(@text[at]) { return }
+  @text = "{@text[..at]}{Char(symbol)}{@text[at + 1..]}"
+  @drop_illegal_moves()
+}
+
+test "the sidebar agrees with the plain model after each key and each edit" (seed: u64) {
+  keys = "hjklhjklhjklu+-dx"
+  symbols = "...#aA1(>"
+  var playtest = Playtest { text: random_level(seed), budget: 12 }, rng = random.new(seed)
+  var screen = Screen.new(playtest.text, playtest.budget)
+  for _ in 0..25 {
+    if rng.below(5) == 0 {
+      playtest.overwrite(rng.below(playtest.text.size), symbols[rng.below(symbols.size)])
+      screen.app.load(playtest.text)
+    } else {
+      key = keys[rng.below(keys.size)]
+      playtest.press(key)
+      screen.press("{Char(key)}")
+    }
+
+    text = screen.wait()
+    game = playtest.game()
+    expect screen.app.stage is :walking(walk) and walk.moves == playtest.moves
+    expect text.contains("Budget    {playtest.budget.with_commas()} ")
+    for letter in "ab".bytes {
+      held = game.pocket.count(key => key == letter)
+      expect text.contains("{Char(letter)}×") == (held > 0)
+      expect held == 0 or text.contains("{Char(letter)}×{held} ")
+    }
+
+    (lamp, exit): (Text, Text) = match game.distance_to_exit() {
+      none => ("HOPELESS", "out of reach")
+      some(0) => ("ATTAINABLE", "here")
+      some(distance) => ("ATTAINABLE", "{distance} step")
+    }
+
+    is_too_large = game.continuations().size > playtest.budget
+    expect text.contains(lamp) or (is_too_large and text.contains("UNKNOWN"))
+    expect text.contains("Exit      {exit}")
+      or (is_too_large and text.contains("Exit      not found"))
+    expect is_too_large or not text.contains("budget")
   }
 }
 
