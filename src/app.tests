@@ -47,6 +47,18 @@ test "an edit keeps the budget, and the retraced steps take what's there now" {
   expect app.walk().moves == moves(retraced) and app.walk().survey.budget == 500
 }
 
+test "a rewind waits until the step to blame has been found" {
+  var app = app_after("*@......", ">>>>>>")
+  app.load("*@..>...")
+  app.explore()
+  app.obey(:rewind)
+  expect app.notice.starts_with("Still looking") and app.walk().moves.size == 6
+
+  while app.is_exploring() { app.explore() }
+  app.obey(:rewind)
+  expect app.walk().moves == moves(">>")
+}
+
 test "reading the same text again changes nothing" {
   var app = app_after("@..*", ">")
   app.load("@..*")

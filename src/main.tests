@@ -85,6 +85,23 @@ test "an edit by another program is noticed" {
   expect code == 0 and last_screen().contains(expected)
 }
 
+test "an edit is noticed while a key is held down, or the help is open" {
+  run_as_written()
+  Stdin.after(500ms, each("x", "?"))
+  for tenths in 6..15 { Stdin.after(100ms * tenths, "u") }
+  Stdin.after(2s, "q")
+  (code, _) = tasks.all(
+    () => main(),
+    () => {
+      _ = tasks.sleep(1s)
+      Fs.files["level.txt"] = copy ".<@#*\n".bytes
+      _ = tasks.sleep(350ms)
+      expect not last_screen().contains("ATTAINABLE") and last_screen().contains("HOPELESS")
+    },
+  )
+  expect code == 0
+}
+
 const ctrl_s = "\x13"
 
 test "an edit on the screen is saved, and the level is judged again" {

@@ -60,6 +60,17 @@ test "a refused move says why, until the next key" {
   expect not screen.press("h").contains("needs key")
 }
 
+test "each obstacle has its own words" {
+  (source, keys, words) = each(
+    ("@#*", "l", "no way through"),
+    ("@)*", "l", "That gate is closed."),
+    ("@<*", "l", "A drop only goes the way that it points."),
+    ("@*.", "ll", "You're out."),
+  )
+  var screen = Screen.new(source)
+  expect screen.press(keys).contains(words)
+}
+
 test "the lamp says unknown when the budget runs out" {
   var screen = Screen.new("@....#*", budget: 4)
   expect screen.wait().contains(each("UNKNOWN", "The budget ran out"))
@@ -250,6 +261,21 @@ test "e edits where she stands, and letters are then tiles and not commands" {
   expect screen.press("le").contains(each("Editing level.txt", "Line 2, column 2."))
   expect screen.press("qde").contains("@qde.*") and not screen.session.has_quit()
   expect not screen.render().contains("ATTAINABLE")
+}
+
+test "the editor's arrows, Delete and Backspace change the tiles that they point at" {
+  var screen = Screen.new("abc\nd@e\nfg*")
+  screen.press("e\x1b[A#\x1b[B\x1b[3~\x1b[B\x1b[D\x7f")
+  expect screen.app.draft?.editor.source() == "a#c\nd@\n g*\n"
+}
+
+test "a level with a mistake can be edited, but not one whose file can't be read" {
+  var screen = Screen.new("")
+  screen.app.lose_file("It's gone.")
+  expect screen.press("e").contains("can't be edited") and screen.app.draft is none
+  screen.app.load("")
+  screen.press("e@*")
+  expect screen.app.draft?.editor.source() == "@*\n"
 }
 
 test "Esc asks before it throws away changes" {
