@@ -13,12 +13,18 @@ pub fn read_source(path: Path) -> Text {
 
 // The whole text is compared, since an edit needn't change the file's size or its time.
 pub fn reload(edit app: App, path: Path) {
+  claim (last read_source(_) returned text and app.source == text)
+    or (read_source failed _ and app.source is none)
+
   source = read_source(path) catch e { return app.lose_file("Can't read the level: {e}") }
   app.load(source)
 }
 
 // Saves the draft and goes back to walking. If it can't, the draft stays open.
 pub fn save(edit app: App, path: Path) {
+  // The old verdicts go at once, and don't wait for the next reload.
+  claim every io.save(_, saved, _) returned _ { app.source is some(text) and text.bytes == saved }
+
   reload(edit app, path)
   edit draft = app.draft else return
   if draft.replaces != app.source {
