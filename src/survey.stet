@@ -98,6 +98,8 @@ pub fn Survey.verdict(self) -> Verdict? {
 
 // Returns a shortest route to an exit, if one has been found.
 pub fn Survey.route_to_exit(self) -> List<Direction>? {
+  claim never panics
+  claim terminates
   claim (result is not none) == (@verdict() == :attainable)
   claim if result is some(route) {
     is_shortest_to_exit(@graph.level.value, @graph.origin(), route)
