@@ -212,6 +212,8 @@ pub fn Level.parse(text: Str) -> Level {
       invariant if start is some(spot) { is_start_in(lines[..index + 1], spot) }
       invariant lists_every_item(map, keys, doors) and notes_every_gate(map, has_gates)
       invariant has_distinct_ids(map) and has_ids_below(map, keys.size + doors.size)
+
+      // A later tile never covers the start.
       invariant if start is some(spot) { tile_at(map, spot) == :floor }
 
       tile = Tile.from_symbol(symbol, u32(keys.size + doors.size))

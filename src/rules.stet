@@ -214,6 +214,7 @@ proof fn keys_follow_bits(level: Level, from: Position, to: Position) {
     prove every letter: u8 {
       to.keys_held(level, letter) == from.keys_held(level, letter) + keys_gained(entered, letter)
     } by {
+      // The keys held are those taken, less the doors opened.
       one_more_cleared(level.keys, from, to, item, letter)
       one_more_cleared(level.doors, from, to, item, letter)
     }
