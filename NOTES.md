@@ -15,8 +15,11 @@ SPEC.md is a short brief. These are the readings that the program follows until 
 3. The lamp says unknown only when the budget has run out, and the tool never explores past its budget.
 4. Every suggested route replays legally, key for key, and ends where it says it will.
 5. A route that's called the shortest is the shortest.
-6. A rewind blames a step only if the level could be finished before it, and couldn't after it.
+6. A rewind blames a step outright only if the level could be finished before it, and couldn't after it.
 7. No verdict or route outlives an edit of the level.
+8. A move is refused only for a true reason. It changes only the key, door or circuit of the tile that it enters.
+9. The screen says that the budget ran out only if it did.
+10. An edit keeps the budget, and every step up to the first that's no longer legal.
 
 ## Other rules that a user would notice
 - A walk ends at an exit, so no route passes through one.
@@ -25,6 +28,7 @@ SPEC.md is a short brief. These are the readings that the program follows until 
 - A refused move says why, and doesn't count as a step.
 - The lamp shows attainable as soon as an exit is found, while the search for a dead end carries on.
 - A step that she hurried past is marked `·` until it's judged. Such steps are judged only as needed to find the one to blame.
+- If the position before the first hopeless step is unknown, a rewind lands there, and says that the level may have been spoiled earlier.
 - Changing the budget keeps every attainable or hopeless verdict, and forgets the unknown ones.
 - Straying from a route plans a new one. Undo, rewind, restart, an edit or a new budget dismisses it.
 - A route's marks on the map stop where it first crosses itself, and more appear as she follows it.
