@@ -83,6 +83,17 @@ test "a rewind that's in doubt says so" {
   expect screen.press("r").contains(each("UNKNOWN", "before step 5", "It may have been spoiled"))
 }
 
+test "an undo that stays past the spoiling step is hopeless, even on a smaller budget" {
+  var screen = Screen.new("*@.............", budget: 16)
+  screen.press("l".repeat(12))
+
+  // After an edit, only a few of the steps are surveyed to find the one to blame.
+  screen.app.load("*@>............")
+  screen.wait()
+  screen.press("--u")
+  expect screen.wait().contains(each("HOPELESS", "Spoiled by step 1 ", "Dead end  here"))
+}
+
 test "+ and - change the budget, within the numbers that it can be" {
   var screen = Screen.new("@....#*", budget: 4)
   expect screen.press("+").contains(each("HOPELESS", "Budget    8 "))
