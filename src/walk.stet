@@ -28,6 +28,7 @@ pub type Walk {
     step(@level.value, @trail[at].position, move) == @trail[at + 1].position
   }
   claim every visit in @trail { is_true_of(visit.verdict, @level.value, visit.position) }
+  claim stays_spoiled(@trail)
   claim every visit in @trail {
     if visit.verdict == :unknown {
       is_beyond_budget(@level.value, visit.position, @survey.budget)
@@ -47,6 +48,15 @@ pub type Walk {
       and @trail[probe.at].verdict is none
       and not probe.survey.is_finished()
   }
+
+// Once a position is known to be hopeless, no later one is in doubt.
+spec fn stays_spoiled(trail: [Visit]) -> Bool {
+  every later in 0..trail.size {
+    every earlier in 0..later {
+      if trail[earlier].verdict == :hopeless { trail[later].verdict == :hopeless }
+    }
+  }
+}
 
 // The lamp shows the survey's verdict, unless it already had a definite one.
 spec fn lamp_agrees_with(lamp: Verdict?, survey: Survey) -> Bool {
@@ -161,6 +171,7 @@ pub type Blame =
 // Returns none unless some position on the trail is known to be hopeless.
 pub fn Walk.blame(self) -> Blame? {
   claim (result is not none) == @trail.any(visit => visit.verdict == :hopeless)
+  claim (result is not none) == (@lamp() == :hopeless)
   claim if result == :from_the_start { is_hopeless(@level.value, Position.start(@level.value)) }
   claim if result is some(:step(number) | :step_or_earlier(number)) {
     1 <= number <= @moves.size and is_hopeless(@level.value, @trail[number].position)
