@@ -12,7 +12,7 @@ SPEC.md is a short brief. These are the readings that the program follows until 
 ## Rules that must always hold
 1. The lamp says hopeless only if no sequence of moves reaches the exit from there.
 2. The lamp says attainable only if some sequence of moves does.
-3. The lamp says unknown only when the budget has run out, and the tool never explores past its budget.
+3. The lamp says unknown only when the budget has run out, and never after a step that's known to be hopeless. The tool never explores past its budget.
 4. Every suggested route replays legally, key for key, and ends where it says it will.
 5. A route that's called the shortest is the shortest.
 6. A rewind blames a step outright only if the level could be finished before it, and couldn't after it.

@@ -264,11 +264,24 @@ fn Walk.explore_behind(edit self, effort: Size) {
 
   var probe = @probe.take() else @next_probe() else return
   probe.survey.advance(effort)
-  if probe.survey.verdict() is some(verdict) {
-    @trail[probe.at].verdict = verdict
-  } else {
-    @probe = probe
+  match probe.survey.verdict() {
+    some(:hopeless) => @mark_hopeless_from(probe.at)
+    some(verdict) => @trail[probe.at].verdict = verdict
+    none => @probe = probe
   }
+}
+
+// Every later position is one of this one's continuations, so it needs no survey of its own.
+fn Walk.mark_hopeless_from(edit self, first: Size) {
+  proved require first < @trail.size and is_hopeless(@level.value, @trail[first].position)
+  proved require @trail[first].verdict is none and @probe is none
+  claim @work_left() <= (old self).work_left() - @survey.budget
+
+  prove every at in first..@trail.size { is_hopeless(@level.value, @trail[at].position) } by {
+    no_step_restores_hope(self, first, at)
+  }
+
+  for at in first..@trail.size { @trail[at].verdict = :hopeless }
 }
 
 // Halves the run of unjudged positions that comes before the first hopeless one.
@@ -282,4 +295,15 @@ fn Walk.next_probe(self) -> Probe? {
 
   middle = (start + end) / 2
   Probe { at: middle, survey: Survey.new(@level, @trail[middle].position, @survey.budget) }
+}
+
+proof fn no_step_restores_hope(walk: Walk, from: Size, to: Size) {
+  require from <= to < walk.trail.size and is_hopeless(walk.level.value, walk.trail[from].position)
+  claim is_hopeless(walk.level.value, walk.trail[to].position)
+  decreases to - from
+
+  if from < to {
+    hopeless_stays_hopeless(walk.level.value, walk.trail[from].position, walk.moves[from])
+    no_step_restores_hope(walk, from + 1, to)
+  }
 }
