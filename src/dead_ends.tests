@@ -31,6 +31,10 @@ test "a dead end isn't called the nearest while a nearer position is unknown" {
   expect dead_end_in(text) == :nearest(moves(">"))
 }
 
+test "a dead end is the nearest even if another position that's just as near is unknown" {
+  expect dead_end_in("###########*\n..........<@>", budget: 6) == :nearest(moves(">"))
+}
+
 test "dead ends agree with the plain model" (seed: u64) {
   text = random_level(seed)
   game = Game.new(text)
