@@ -55,3 +55,50 @@ test "dead ends agree with the plain model" (seed: u64) {
     }
   }
 }
+
+// All that can be known of a game, if only the moves from the `explored` ones have been tried.
+fn verdict_within(explored: [Game], game: Game) -> Verdict {
+  var reached: List<Game> = [game], at = 0, verdict = Verdict.hopeless
+  while at < reached.size {
+    later = reached[at]
+    if not explored.has(later) {
+      verdict = :unknown
+    } else if later.is_won() {
+      return :attainable
+    } else {
+      for next in Direction.all.filter_map(move => later.after(move)) { reached.push_unique(next) }
+    }
+
+    at += 1
+  }
+
+  verdict
+}
+
+fn expect_all_that_is_known(text: Str) {
+  games = Game.new(text).continuations()
+  for budget in 1..=16 {
+    explored = games.first_items(budget).map(((game, _)) => game)
+    lost = games.first_where(((game, _)) => verdict_within(explored, game) == :hopeless)?.1
+    in_doubt = games.first_where(((game, _)) => verdict_within(explored, game) == :unknown)?.1
+
+    match dead_end_in(text, budget) {
+      :nearest(route) => expect lost == route.size and (in_doubt else route.size) >= route.size
+      :nearest_known(route) =>
+        expect lost == route.size and in_doubt is some(nearer) and nearer < route.size
+      :nowhere => expect lost is none and in_doubt is none
+      :unknown => expect lost is none and in_doubt is not none
+    }
+  }
+}
+
+test "a search that's cut short reports all that it has shown, and no more" (seed: u64) {
+  expect_all_that_is_known(random_level(seed))
+}
+
+// Crowded levels seldom have two drops that are equally near, with only one explored to its end.
+test "the same holds where two corridors lead away, each with a drop" {
+  left = "{".".repeat(each(0, 2, 9))}<{".".repeat(each(0..3))}"
+  right = "{".".repeat(each(0..3))}>{".".repeat(each(0, 2, 9))}"
+  expect_all_that_is_known("{"#".repeat(left.size)}*\n{left}@{right}")
+}
