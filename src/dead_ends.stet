@@ -39,7 +39,10 @@ pub fn find_dead_end(graph: Graph) -> DeadEnd {
     return :nowhere
   }
 
-  if verdicts[..target].has(:unknown) { return :nearest_known(graph.route_to(target)) }
+  if verdicts.find(:unknown) is some(doubt) and graph.distances[doubt] < graph.distances[target] {
+    return :nearest_known(graph.route_to(target))
+  }
+
   prove every other: AnyRoute {
     if other.moves.size < graph.distances[target] {
       not leads_to_dead_end(graph.level.value, graph.origin(), other.moves)

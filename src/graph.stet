@@ -181,12 +181,14 @@ pub proof fn route_is_covered(graph: Graph, from: Size, route: [Direction]) {
   }
 }
 
-// A route that's shorter than the one to `target` ends at a position that was found before it.
+// A route that's shorter than the one to `target` ends at a nearer position, found before it.
 pub proof fn shorter_routes_end_earlier(graph: Graph, target: Size, route: [Direction]) {
   require target < graph.positions.size
   claim if route.size < graph.distances[target]
       and replay(graph.level.value, graph.origin(), route) is some(end) {
-    graph.positions.position(end) is some(to) and to < target
+    graph.positions.position(end) is some(to)
+      and to < target
+      and graph.distances[to] < graph.distances[target]
   }
 
   if route.size < graph.distances[target] { route_is_covered(graph, 0, route) }
