@@ -47,3 +47,48 @@ test "a save asks again if she went on without answering" {
   desk.press(ctrl_s)
   expect Fs.files["level.txt"] == "@*\n"
 }
+
+type Action = change_tile | cancel | save | save_to_full_disk | edit_elsewhere | remove_file
+
+test "her draft, or another's edit, is lost only by answering a question that's on the screen" {
+  var desk = Desk.new(), is_edited_elsewhere = false
+  for turn in 0..4 {
+    screen = desk.press("")
+    draft = desk.app.draft?.editor.source() else return
+    file = copy Fs.files.get("level.txt")
+    var is_saved = false, is_discarded = false
+    match each(Action.all) {
+      :change_tile => desk.press(".")
+      :cancel => {
+        desk.press(escape)
+        is_discarded = screen.contains("Press Esc again")
+      }
+      :save => {
+        desk.press(ctrl_s)
+        is_saved = not is_edited_elsewhere or screen.contains("Ctrl-S again")
+        if is_saved {
+          expect Fs.files["level.txt"] == draft.bytes
+        } else {
+          expect Fs.files.get("level.txt") == file and desk.press("").contains("Ctrl-S again")
+        }
+      }
+      :save_to_full_disk => {
+        Fs.free_bytes = 0
+        desk.press(ctrl_s)
+        Fs.free_bytes = 1_000_000
+        expect Fs.files.get("level.txt") == file
+      }
+      :edit_elsewhere => {
+        edit_elsewhere("; version {turn}\n@*\n")
+        is_edited_elsewhere = true
+      }
+      :remove_file => {
+        io.remove("level.txt")
+        is_edited_elsewhere = true
+      }
+    }
+
+    reload(edit desk.app, "level.txt")
+    expect (desk.app.draft is none) == (is_saved or is_discarded)
+  }
+}
