@@ -20,6 +20,7 @@ SPEC.md is a short brief. These are the readings that the program follows until 
 8. A move is refused only for a true reason. It changes only the key, door or circuit of the tile that it enters.
 9. The screen says that the budget ran out only if it did.
 10. An edit keeps the budget, and every step up to the first that's no longer legal.
+11. Esc throws away changes, and Ctrl-S replaces another program's edit, only while the screen is asking whether to.
 
 ## Other rules that a user would notice
 - A walk ends at an exit, so no route passes through one.

@@ -27,9 +27,23 @@ pub spec fn Stage.resumes(self, bookmark: Bookmark) -> Bool {
 
 pub data Draft {
   editor: Editor,
-  // The text that a save may replace. Anything else in the file is someone else's edit.
-  replaces: Text?,
-  is_confirming_cancel: Bool = false,
+  // The file's text when she began. Anything else in the file is someone else's edit.
+  based_on: Text,
+}
+
+// A question is a notice, so it can be answered only until another takes its place on the screen.
+pub type Notice =
+  | news(Text)
+  | confirm_cancel
+  | confirm_replace  // Any further change to the file withdraws this.
+
+pub fn Notice.message(self) -> Str {
+  match self {
+    :news(text) => text
+    :confirm_cancel => "Press Esc again to throw away your changes, or Ctrl-S to save them."
+    :confirm_replace =>
+      "The file has changed since you began editing. Press Ctrl-S again to replace it."
+  }
 }
 
 pub type App {
@@ -38,7 +52,7 @@ pub type App {
   pub readonly source: Text? = none,
   pub readonly stage: Stage,
   // A reply to the last key or edit, which the next key clears.
-  pub notice: Text = "",
+  pub notice: Notice? = none,
   pub draft: Draft? = none,
   pub shows_help: Bool = false,
 }
@@ -94,9 +108,9 @@ pub fn App.load(edit self, source: Str) {
   @source = source
   @stage = Stage.new(source, bookmark)
   @notice = if @stage is :walking(walk) {
-    wording.reloaded(walk.moves.size, bookmark.moves.size)
+    :news(wording.reloaded(walk.moves.size, bookmark.moves.size))
   } else {
-    ""
+    none
   }
 }
 
@@ -104,7 +118,7 @@ pub fn App.load(edit self, source: Str) {
 pub fn App.lose_file(edit self, problem: Str) {
   claim @stage is :no_level(_, _) and @stage.resumes((old @stage).bookmark())
 
-  if @source is not none { @notice.clear() }
+  if @source is not none { @notice = none }
   @stage = :no_level(problem, @stage.bookmark())
   @source = none
 }
@@ -112,7 +126,7 @@ pub fn App.lose_file(edit self, problem: Str) {
 // The cursor starts where she's standing.
 pub fn App.start_editing(edit self) {
   source = @source else {
-    @notice = "The level can't be edited until its file can be read."
+    @notice = :news("The level can't be edited until its file can be read.")
     return
   }
 
@@ -121,27 +135,25 @@ pub fn App.start_editing(edit self) {
     :no_level(_, _) => Spot { column: 0, row: 0 }
   }
 
-  @draft = Draft { editor: Editor.new(source, cursor), replaces: source }
-  @notice.clear()
+  @draft = Draft { editor: Editor.new(source, cursor), based_on: source }
+  @notice = none
 }
 
 // `change` returns whether it did anything, and so does this.
 pub fn App.change_draft(edit self, change: fn(edit Editor) -> Bool) -> Bool {
   edit draft = @draft else return false
   if not change(edit draft.editor) { return false }
-  draft.is_confirming_cancel = false
-  @notice.clear()
+  @notice = none
   true
 }
 
 pub fn App.cancel_editing(edit self) {
-  edit draft = @draft else return
-  if draft.editor.is_changed() and not draft.is_confirming_cancel {
-    draft.is_confirming_cancel = true
-    @notice = "Press Esc again to throw away your changes, or Ctrl-S to save them."
+  draft = @draft else return
+  if draft.editor.is_changed() and @notice != :confirm_cancel {
+    @notice = :confirm_cancel
   } else {
     @draft = none
-    @notice.clear()
+    @notice = none
   }
 }
 
@@ -166,7 +178,9 @@ pub type Command =
   | halve_budget
 
 pub fn App.obey(edit self, command: Command) {
-  if edit @stage is :walking(walk) { @notice = obey(edit walk, command) else "" }
+  if edit @stage is :walking(walk) {
+    @notice = obey(edit walk, command).map(text => Notice.news(text))
+  }
 
   // A small level's lamp changes in the same frame as the step.
   @explore()

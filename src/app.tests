@@ -36,7 +36,8 @@ test "the walk is retraced only as far as it's still legal" {
   var app = app_after("@..*\n....", ">>v")
   app.load("@.#*\n....")
   expect app.walk().moves == moves(">")
-  expect app.notice.ends_with("Step 2 is no longer possible, so the walk stops before it.")
+  expect app.notice is some(:news(news))
+    and news.ends_with("Step 2 is no longer possible, so the walk stops before it.")
 }
 
 test "an edit keeps the budget, and the retraced steps take what's there now" {
@@ -52,7 +53,8 @@ test "a rewind waits until the step to blame has been found" {
   app.load("*@..>...")
   app.explore()
   app.obey(:rewind)
-  expect app.notice.starts_with("Still looking") and app.walk().moves.size == 6
+  expect app.notice is some(:news(news)) and news.starts_with("Still looking")
+  expect app.walk().moves.size == 6
 
   while app.is_exploring() { app.explore() }
   app.obey(:rewind)
@@ -62,7 +64,7 @@ test "a rewind waits until the step to blame has been found" {
 test "reading the same text again changes nothing" {
   var app = app_after("@..*", ">")
   app.load("@..*")
-  expect app.walk().lamp() == :attainable and app.notice == ""
+  expect app.walk().lamp() == :attainable and app.notice is none
 }
 
 test "the walk and the budget wait while the level is broken or missing" {

@@ -26,20 +26,19 @@ pub fn save(edit app: App, path: Path) {
   claim every io.save(_, saved, _) returned _ { app.source is some(text) and text.bytes == saved }
 
   reload(edit app, path)
-  edit draft = app.draft else return
-  if draft.replaces != app.source {
-    draft.replaces = app.source
-    app.notice = "The file has changed since you began editing. Press Ctrl-S again to replace it."
+  draft = app.draft else return
+  if app.source != draft.based_on and app.notice != :confirm_replace {
+    app.notice = :confirm_replace
     return
   }
 
   source = draft.editor.source()
   io.save(path, source) catch e {
-    app.notice = "Not saved: {e}"
+    app.notice = :news("Not saved: {e}")
     return
   }
 
   app.draft = none
-  app.notice.clear()
+  app.notice = none
   app.load(source)
 }

@@ -1,12 +1,13 @@
 // Parts of the screen that both walking and editing use.
 import extra/term_ui as ui
 import extra/tui { Run, Style }
+import ./app { Notice }
 
 pub const sidebar_width = 34
 
-pub fn status(notice: Str, usual: fn()) {
+pub fn status(notice: Notice?, usual: fn()) {
   ui.column(height: :fixed(3), padding: (1, 0), () => {
-    if not notice.is_empty() { ui.text(notice, style: Style { bold: true }) }
+    if notice is some(shown) { ui.text(shown.message(), style: Style { bold: true }) }
     usual()
   })
 }
