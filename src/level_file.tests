@@ -1,4 +1,5 @@
 // Editing on the screen, with a disk that can fill and that another program also writes to.
+import sim
 import system { FakeDisk }
 import extra/term_ui as ui
 import ./view
@@ -91,4 +92,17 @@ test "her draft, or another's edit, is lost only by answering a question that's 
     reload(edit desk.app, "level.txt")
     expect (desk.app.draft is none) == (is_saved or is_discarded)
   }
+}
+
+test "whatever fails during a save, the file is whole, and the draft closes only once it's safe" {
+  app = Desk.new().app
+  is_closed = simulate(() => sim.with_crashes(() => {
+    var attempt = copy app
+    save(edit attempt, "level.txt")
+    attempt.draft is none
+  }))
+
+  Disk.restart(Sim.below(9))  // The power fails.
+  text = io.read_text("level.txt")
+  expect text == "@#..*\n" or (text == "@...*\n" and not is_closed)
 }
