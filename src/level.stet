@@ -184,10 +184,35 @@ pub spec fn is_start_in(lines: [Str], spot: Spot) -> Bool {
   map_lines(lines).get(spot.row) is some(line) and line.chars.remaining().get(spot.column) == '@'
 }
 
+// The symbol at this line and column, unless it's in a comment. They count from 1.
+spec fn map_symbol(lines: [Str], line: Int, column: Int) -> Char? {
+  text = try lines.get(line - 1)
+  if text.starts_with(";") { none } else { text.chars.remaining().get(column - 1) }
+}
+
+spec fn has_symbol(lines: [Str], symbol: Char) -> Bool {
+  any line in map_lines(lines) { line.chars.remaining().has(symbol) }
+}
+
+pub spec fn Mistake.is_in(self, lines: [Str]) -> Bool {
+  match self {
+    :not_a_tile(line, column, symbol) => map_symbol(lines, line, column) == symbol
+      and every tile: Tile { not tile.is_written_as(symbol) }
+    :second_start(line, column) => map_symbol(lines, line, column) == '@'
+      and (has_symbol(lines[..line - 1], '@')
+        or lines[line - 1].chars.remaining()[..column - 1].has('@'))
+    :no_start => not has_symbol(lines, '@')
+    :no_exit => not has_symbol(lines, '*')
+  }
+}
+
 pub fn Level.parse(text: Str) -> Level {
   claim if succeeds {
     is_map_of(result.rows, source_lines(text)) and is_start_in(source_lines(text), result.start)
   }
+
+  // No valid level is refused.
+  claim if fails Mistake(mistake) { mistake.is_in(source_lines(text)) }
 
   lines = source_lines(text)
   var rows = List<List<Tile>>(), keys = List<Item>(), doors = List<Item>()
@@ -195,6 +220,7 @@ pub fn Level.parse(text: Str) -> Level {
   for index, line in lines {
     invariant is_map_of(rows, lines[..index])
     invariant if start is some(spot) { is_start_in(lines[..index], spot) }
+    invariant (start is not none) == has_symbol(lines[..index], '@')
     invariant lists_every_item(rows, keys, doors) and notes_every_gate(rows, has_gates)
     invariant has_distinct_ids(rows) and has_ids_below(rows, keys.size + doors.size)
     invariant if start is some(spot) { tile_at(rows, spot) == :floor }
@@ -210,6 +236,8 @@ pub fn Level.parse(text: Str) -> Level {
 
       invariant is_row_of(row, line.chars.remaining()[..column])
       invariant if start is some(spot) { is_start_in(lines[..index + 1], spot) }
+      invariant (start is not none)
+        == (has_symbol(lines[..index], '@') or line.chars.remaining()[..column].has('@'))
       invariant lists_every_item(map, keys, doors) and notes_every_gate(map, has_gates)
       invariant has_distinct_ids(map) and has_ids_below(map, keys.size + doors.size)
 
