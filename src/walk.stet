@@ -232,7 +232,10 @@ pub spec fn Walk.work_left(self) -> Int {
 // Explores up to `effort` positions, from the current one until that's settled, and then from
 // earlier ones if there's a step to blame.
 pub fn Walk.explore(edit self, effort: Size) {
-  claim @moves == old @moves
+  claim @moves == old @moves and @survey.budget == old @survey.budget
+
+  // A request for a route is answered, and never just dropped.
+  claim @guide.goal() == (old @guide).goal()
 
   // The exploring comes to an end.
   claim terminates

@@ -55,6 +55,8 @@ pub fn reloaded(steps_retraced: Size, steps_before: Size) -> Text {
 }
 
 pub fn situation(walk: Walk) -> Text {
+  claim if result.starts_with("The budget ran out") { walk.survey.has_run_out() }
+
   if is_at_exit(walk.level.value, walk.position()) {
     return "You reached the exit in {steps(walk.moves.size)}."
   }
@@ -75,6 +77,10 @@ pub fn situation(walk: Walk) -> Text {
 // Returns none if the guide has nothing to say, as when she has arrived.
 pub fn guidance(walk: Walk) -> Text? {
   claim if walk.guide is :no_route(_) { result is some(text) and gives_true_reason(text, walk) }
+  claim if walk.guide is :leading(_, route, is_shortest) and not route.is_empty() {
+    result is some(text)
+      and text.starts_with(if is_shortest { "Shortest route" } else { "A route" })
+  }
 
   match walk.guide {
     :off | :leading(_, [], _) => none
