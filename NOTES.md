@@ -8,6 +8,10 @@ SPEC.md is a short brief. These are the readings that the program follows until 
 - **What is a dead end?** Any position from which the exit can't be reached, even if there's still room to walk. A position is where the player stands, together with the state of the keys, doors and switches.
 - **What does the budget count?** Positions whose moves have been tried, counted afresh from each position that's judged. It isn't time, so a verdict is the same on every machine.
 - **Does a rewind land before or after the step that spoiled the level?** Just before it, so that she can choose again.
+- **Does an attainable step settle the unknown ones before it?** No. In the Treasury, the start stays unknown after a later step is attainable. It could be marked attainable too, but then `x` would have no route to show from there.
+- **When is an exit found?** When its turn comes to be explored, so it counts against the budget, and `@..*` needs 4. Counting it at first sight would settle more positions on the same budget.
+- **Must an edit by another program be noticed at once?** No, within a quarter of a second, and a key that's pressed meanwhile acts on the old level. The file could also be read before each key.
+- **Should a draft survive closing the terminal?** It doesn't, since it's only printed there. A recovery file would keep it, but the program may write only to the level.
 
 ## Rules that must always hold
 1. The lamp says hopeless only if no sequence of moves reaches the exit from there.
