@@ -209,8 +209,9 @@ proof fn keys_follow_bits(level: Level, from: Position, to: Position) {
       prove is_on_map(level.rows, :door(other))
     }
 
+    // The item is listed once, as a key or as a door.
     prove level.keys.count_of(item) == Int(entered is :key(_))
-    prove level.doors.count_of(item) == Int(entered is :door(_))
+      and level.doors.count_of(item) == Int(entered is :door(_))
     prove every letter: u8 {
       to.keys_held(level, letter) == from.keys_held(level, letter) + keys_gained(entered, letter)
     } by {
