@@ -114,6 +114,7 @@ test "the sidebar shows the keys that she holds, and the steps that mattered" {
 const crypt: [u8] = embed "../levels/crypt.txt"
 const cloister: [u8] = embed "../levels/cloister.txt"
 const treasury: [u8] = embed "../levels/treasury.txt"
+const keep: [u8] = embed "../levels/keep.txt"
 
 test "the sample levels are what their comments say" {
   var screen = Screen.new(crypt.utf8_lossy(), budget: 200_000)
@@ -126,6 +127,11 @@ test "the sample levels are what their comments say" {
   expect screen.wait().contains("UNKNOWN")
   screen.press("lllllllkkhhhhhhhhhhhhhhhh")
   expect screen.wait().contains("ATTAINABLE")
+}
+
+test "the Keep is too large for the usual walking budget" {
+  var screen = Screen.new(keep.utf8_lossy(), budget: 200_000)
+  expect screen.wait().contains("UNKNOWN")
 }
 
 test "d shows the route into a dead end, and Space follows it to its end" {
