@@ -7,6 +7,15 @@ pub table Direction | columns: Int | rows: Int | arrow: Str {
   right             | 1            | 0         | "→"
 }
 
+pub fn Direction.opposite(self) -> Direction {
+  match self {
+    :up => :down
+    :down => :up
+    :left => :right
+    :right => :left
+  }
+}
+
 pub data Spot { column: Size, row: Size }
 
 // Returns none past the map's top or left edge.
@@ -273,6 +282,18 @@ pub fn Level.tile(self, spot: Spot) -> Tile {
 
   row = @rows.get(spot.row) else return :outside
   row.get(spot.column) else :outside
+}
+
+// Where every tile is, apart from walls and the outside, by row and then by column.
+pub fn Level.spots(self) -> List<Spot> {
+  var spots = List<Spot>()
+  for row, tiles in @rows {
+    for column, tile in tiles {
+      if tile is not :wall | :outside { spots.push(Spot { column, row }) }
+    }
+  }
+
+  spots
 }
 
 spec fn has_ids_below(rows: [List<Tile>], limit: Int) -> Bool {
