@@ -88,3 +88,20 @@ pub fn Game.after_route(self, route: [Direction]) -> Game? {
   for move in route { game = try game.after(move) }
   game
 }
+
+// The games that she can get to by moves that change no tile, and that one move takes back.
+pub fn Game.region(self) -> List<Game> {
+  var found: List<Game> = [self], at = 0
+  while at < found.size {
+    game = found[at]
+    for next in Direction.all.filter_map(move => game.after(move)) {
+      if next.rows == game.rows and Direction.all.any(back => next.after(back) == game) {
+        found.push_unique(next)
+      }
+    }
+
+    at += 1
+  }
+
+  found
+}

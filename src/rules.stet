@@ -14,6 +14,9 @@ pub fn Position.start(level: Level) -> Position {
   Position { spot: level.start, cleared: [], is_flipped: [false; 3] }
 }
 
+// The same keys, doors and switches, with the player standing somewhere else.
+pub fn Position.at(take self, spot: Spot) -> Position { Position { ..self, spot } }
+
 // Whether this key has been picked up, or this door unlocked.
 pub fn Position.has_cleared(self, item: Item) -> Bool {
   @cleared.get(item.id / 64) is some(word) and (word >> (item.id % 64)) & 1 == 1
