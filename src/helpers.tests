@@ -1,4 +1,5 @@
 // Shorthand for the tests of several modules.
+import ./atlas { Atlas }
 import ./level { Direction, Level }
 import ./rules { Position, step }
 import ./survey { Budget, Survey }
@@ -22,4 +23,10 @@ pub fn finished_survey(text: Str, budget: Budget = 10_000) -> Survey {
   var survey = Survey.new(Frozen.of(level), Position.start(level), budget)
   while not survey.is_finished() { survey.advance(7) }
   survey
+}
+
+pub fn finished_atlas(text: Str, budget: Budget = 10_000) -> Atlas {
+  var atlas = Atlas.new(Frozen.of(Level.parse(text)), budget)
+  while not atlas.is_finished() { atlas.advance(7) }
+  atlas
 }

@@ -63,6 +63,12 @@ pub fn Region.ways_out(self, plan: FloorPlan) -> List<Size> {
   ways
 }
 
+// About how much work it took to find the region, in doorways looked at. Each search also clears a
+// flag for every room, which counts on a large map.
+pub fn Region.effort(self, plan: FloorPlan) -> Int {
+  1 + @rooms.sum(room => plan.doorways_from[room].size) + plan.anchors.size / 64
+}
+
 // A shortest stroll to `goal`, which has to be in her region.
 pub fn stroll_to(level: Level, from: Position, goal: Spot) -> List<Direction> {
   // The search spreads from the goal, and notes the way back to it from each tile.
