@@ -40,7 +40,7 @@ The program follows these readings until the owner says otherwise.
 - A level that can't be read at the start is an error, with exit code 1. Later, that only turns the lamp off.
 - The editor saves a level that has a mistake, keeps CR LF line ends, and drops a byte-order mark.
 - A draft that's unsaved at Ctrl-C or a signal is printed. It doesn't survive closing the terminal.
-- The check's budget counts regions, nearest first. A region is all that she can walk between both ways without changing a key, door or switch. A drop, an exit or a switch that has gates is a region by itself.
+- The check's budget counts regions, nearest first. A region is all that she can walk between both ways without changing a key, door or switch.
 - The check's findings appear when it ends. Their marks stay on the map after the list is closed, even if the budget ran out.
 - A check that Esc stopped begins again at the next `c`.
 - A list that's open when the level breaks or goes missing comes back when it's mended.

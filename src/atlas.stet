@@ -51,7 +51,7 @@ fn Atlas.explore_next(edit self) -> Int {
   require @explored < @homes.size and @untried.is_empty()
 
   region = Region.around(@plan, @homes.key_at(@explored))
-  for room in region.rooms { @is_reached[room] = true }
+  for room in region.rooms() { @is_reached[room] = true }
   @untried = region.ways_out(@plan)
   @explored += 1
   region.effort(@plan)

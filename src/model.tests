@@ -89,15 +89,12 @@ pub fn Game.after_route(self, route: [Direction]) -> Game? {
   game
 }
 
-// The games that she can get to by moves that change no tile, and that one move takes back.
-pub fn Game.region(self) -> List<Game> {
+// The games that she can get to by moves that change no tile.
+fn Game.strolls(self) -> List<Game> {
   var found: List<Game> = [self], at = 0
   while at < found.size {
-    game = found[at]
-    for next in Direction.all.filter_map(move => game.after(move)) {
-      if next.rows == game.rows and Direction.all.any(back => next.after(back) == game) {
-        found.push_unique(next)
-      }
+    for next in Direction.all.filter_map(move => found[at].after(move)) {
+      if next.rows == @rows { found.push_unique(next) }
     }
 
     at += 1
@@ -105,3 +102,5 @@ pub fn Game.region(self) -> List<Game> {
 
   found
 }
+
+pub fn Game.region(self) -> List<Game> { @strolls().filter(game => game.strolls().has(self)) }

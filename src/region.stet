@@ -1,72 +1,88 @@
-// A region is the positions that she can stroll between. A stroll changes no key, door or switch
-// and can be walked both ways, so all of a region's positions have the same verdict.
+// A stroll is a walk that changes no key, door or switch. A region is the positions that she can
+// stroll between both ways, so they all have the same verdict.
 import ./floor_plan { FloorPlan }
 import ./level { Direction, Level, Spot }
 import ./rules { Position }
 
-// Whether she can enter and leave this tile in any direction, without changing anything.
-fn is_open(level: Level, position: Position, spot: Spot) -> Bool {
+// Whether she can both enter and leave this tile by `move`, without changing anything.
+fn is_open(level: Level, position: Position, spot: Spot, move: Direction) -> Bool {
   match position.tile(level, spot) {
     :floor | :gate(_, true) => true
+    :drop(way) => way == move
     :switch(circuit) => not level.has_gates[circuit]
-    :outside | :wall | :exit | :key(_) | :door(_) | :gate(_, false) | :drop(_) => false
+    :outside | :wall | :exit | :key(_) | :door(_) | :gate(_, false) => false
   }
 }
 
-pub type Region {
-  // The one position that stands for the region, wherever in it she is.
-  pub readonly home: Position,
-  pub readonly rooms: List<Size>,
-}
+// Some of a plan's rooms, as a list and as a flag for each room.
+data Rooms { numbers: List<Size>, has: List<Bool> }
 
-pub fn Region.around(plan: FloorPlan, take position: Position) -> Region {
-  rooms = rooms_around(plan, position)
-  first = rooms.min() else panic("she's in a room")
-  Region { home: position.at(plan.anchors[first]), rooms }
-}
-
-fn rooms_around(plan: FloorPlan, position: Position) -> List<Size> {
+// The rooms that she can stroll to, or if `is_backward`, those from which she could stroll here.
+fn flood(plan: FloorPlan, position: Position, is_backward: Bool) -> Rooms {
+  level = plan.level.value
   start = plan.room_numbers[position.spot]
-  var rooms: List<Size> = [start], done = 0
-  if not is_open(plan.level.value, position, position.spot) { return rooms }
-
-  var is_found = List.filled(plan.anchors.size, false)
-  is_found[start] = true
-  while done < rooms.size {
-    for number in plan.doorways_from[rooms[done]] {
+  var numbers: List<Size> = [start], has = List.filled(plan.anchors.size, false), done = 0
+  has[start] = true
+  while done < numbers.size {
+    for number in plan.doorways_from[numbers[done]] {
       doorway = plan.doorways[number]
-      if not is_found[doorway.to_room] and is_open(plan.level.value, position, doorway.to) {
-        is_found[doorway.to_room] = true
-        rooms.push(doorway.to_room)
+      if has[doorway.to_room] { continue }
+
+      move = if is_backward { doorway.move.opposite() } else { doorway.move }
+      if is_open(level, position, doorway.to, move)
+          and is_open(level, position, doorway.from, move) {
+        has[doorway.to_room] = true
+        numbers.push(doorway.to_room)
       }
     }
 
     done += 1
   }
 
-  rooms
+  Rooms { numbers, has }
 }
+
+pub type Region {
+  // The one position that stands for the region, wherever in it she is.
+  pub readonly home: Position,
+  ahead: Rooms,
+  behind: Rooms,
+}
+
+pub fn Region.around(plan: FloorPlan, take position: Position) -> Region {
+  ahead = flood(plan, position, is_backward: false)
+  behind = flood(plan, position, is_backward: true)
+  var first = ahead.numbers[0]
+  for room in ahead.numbers {
+    if room < first and behind.has[room] { first = room }
+  }
+
+  Region { home: position.at(plan.anchors[first]), ahead, behind }
+}
+
+pub fn Region.rooms(self) -> List<Size> { @ahead.numbers.filter(room => @behind.has[room]) }
 
 // The numbers of the doorways that lead out of the region, including any that she can't pass.
 pub fn Region.ways_out(self, plan: FloorPlan) -> List<Size> {
-  level = plan.level.value
   var ways = List<Size>()
-  for room in @rooms {
+  for room in @rooms() {
     for number in plan.doorways_from[room] {
-      doorway = plan.doorways[number]
-      if not (is_open(level, @home, doorway.from) and is_open(level, @home, doorway.to)) {
-        ways.push(number)
-      }
+      beyond = plan.doorways[number].to_room
+      if not (@ahead.has[beyond] and @behind.has[beyond]) { ways.push(number) }
     }
   }
 
   ways
 }
 
-// About how much work it took to find the region, in doorways looked at. Each search also clears a
+// About how much work it took to find the region, in doorways looked at. Each flood also clears a
 // flag for every room, which counts on a large map.
 pub fn Region.effort(self, plan: FloorPlan) -> Int {
-  1 + @rooms.sum(room => plan.doorways_from[room].size) + plan.anchors.size / 64
+  @ahead.doorway_count(plan) + @behind.doorway_count(plan) + plan.anchors.size.ceil_div(64)
+}
+
+fn Rooms.doorway_count(self, plan: FloorPlan) -> Int {
+  @numbers.sum(room => plan.doorways_from[room].size)
 }
 
 // A shortest stroll to `goal`, which has to be in her region.
@@ -77,7 +93,10 @@ pub fn stroll_to(level: Level, from: Position, goal: Spot) -> List<Direction> {
     spot = spots.key_at(done)
     for move in Direction.all {
       next = spot.neighbor(move) else continue
-      if is_open(level, from, next) and spots.add(next) { ways_back.push(move.opposite()) }
+      back = move.opposite()
+      if is_open(level, from, next, back) and is_open(level, from, spot, back) and spots.add(next) {
+        ways_back.push(back)
+      }
     }
 
     done += 1

@@ -6,7 +6,7 @@ import ./rules { step }
 fn columns_around(text: Str, arrows: Str) -> List<Size> {
   plan = FloorPlan.new(Frozen.of(Level.parse(text)))
   region = Region.around(plan, position_after(plan.level.value, moves(arrows)))
-  region.rooms.map(room => plan.anchors[room].column).sorted()
+  region.rooms().map(room => plan.anchors[room].column).sorted()
 }
 
 test "a region grows as keys are taken and doors are opened" {
@@ -19,7 +19,11 @@ test "it takes in open gates, and switches that have no gates" {
   expect columns_around("@(2.)*", "") == [0, 1, 2, 3]
 }
 
-test "a drop, an exit or a working switch is a region by itself" {
+test "it takes in drops that she can come back from, and what lies between them" {
+  expect columns_around("@>.>*\n.<.", "") == [0, 1, 1, 2]
+}
+
+test "any other drop, an exit or a working switch is a region by itself" {
   expect columns_around(each("@>.*", "@*.", "@1.(*"), ">") == [1]
 }
 
@@ -27,6 +31,11 @@ test "a stroll goes around what would change the position" {
   level = Level.parse("@a.\n...\n*")
   expect stroll_to(level, Position.start(level), Spot { column: 2, row: 0 }) == moves("v>>^")
   expect stroll_to(level, Position.start(level), level.start) == []
+}
+
+test "a stroll takes a drop only the way that it points" {
+  level = Level.parse("@<.\n.>.\n*")
+  expect stroll_to(level, Position.start(level), Spot { column: 2, row: 0 }) == moves("v>>^")
 }
 
 test "regions, their ways out and strolls agree with the plain model" (seed: u64) {
@@ -43,7 +52,7 @@ test "regions, their ways out and strolls agree with the plain model" (seed: u64
   region = Region.around(plan, position)
   ways_out = region.ways_out(plan).map(number => plan.doorways[number])
   games = game.region()
-  expect games.size == plan.room_numbers.count((_, room) => region.rooms.has(room))
+  expect games.size == plan.room_numbers.count((_, room) => region.rooms().has(room))
   for other in games {
     spot = Spot { column: other.column, row: other.row }
     expect game.after_route(stroll_to(level, position, spot)) == other
