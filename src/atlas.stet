@@ -8,6 +8,8 @@ import ./survey { Budget }
 // A move out of the region that's numbered `from`. There are millions, so they're kept small.
 pub data Passage { from: u32, doorway: u32 }
 
+data Arrival { room: Size, region: Size }
+
 // Regions are numbered in the order that they're found, so the start's is 0.
 pub type Atlas {
   pub readonly plan: FloorPlan,
@@ -20,6 +22,8 @@ pub type Atlas {
   pub readonly explored: Size = 0,
   // The doorways that are still to try, out of the last region to be explored.
   untried: List<Size> = [],
+  // Where the last one that was tried led. A key has four doorways, and one search does for all.
+  latest: Arrival? = none,
   // The regions that lead to one that the budget had no room for. Not all their ways out are known.
   pub readonly cut_short: Set<Size> = Set(),
 }
@@ -53,6 +57,7 @@ fn Atlas.explore_next(edit self) -> Int {
   region = Region.around(@plan, @homes.key_at(@explored))
   for room in region.rooms() { @is_reached[room] = true }
   @untried = region.ways_out(@plan)
+  @latest = none
   @explored += 1
   region.effort(@plan)
 }
@@ -63,13 +68,22 @@ fn Atlas.try_doorway(edit self) -> Int {
   from = @explored - 1
   number = @untried.remove(@untried.size - 1)
   doorway = @plan.doorways[number]
-  next = step(@level(), @homes.key_at(from).at(doorway.from), doorway.move) else return 1
-  region = Region.around(@plan, next)
-  effort = region.effort(@plan)
+  step_effort = 1 + @level().keys.size + @level().doors.size  // A step may count them all.
+  before = @homes.key_at(from).at(doorway.from)
+  next = step(@level(), before, doorway.move) else return step_effort
   passage = Passage { from: u32(from), doorway: u32(number) }
+  if @latest is some(arrival) and arrival.room == doorway.to_room {
+    @entrances[arrival.region].push(passage)
+    return step_effort
+  }
+
+  region = Region.around(@plan, next)
+  effort = step_effort + region.effort(@plan)
   if @homes.position(region.home) is some(to) {
+    @latest = Arrival { room: doorway.to_room, region: to }
     @entrances[to].push(passage)
   } else if @homes.size < @budget {
+    @latest = Arrival { room: doorway.to_room, region: @homes.size }
     @homes.put(region.home)
     @entrances.push([passage])
   } else {
