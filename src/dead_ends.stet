@@ -54,7 +54,7 @@ pub fn find_dead_end(graph: Graph) -> DeadEnd {
   :nearest(graph.route_to(target))
 }
 
-table hope(verdict: Verdict) -> Int {
+pub table hope(verdict: Verdict) -> Int {
   :hopeless   => 0
   :unknown    => 1
   :attainable => 2
