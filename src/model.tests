@@ -104,3 +104,32 @@ fn Game.strolls(self) -> List<Game> {
 }
 
 pub fn Game.region(self) -> List<Game> { @strolls().filter(game => game.strolls().has(self)) }
+
+// The continuations from which she can still win.
+pub fn Game.winnable_continuations(self) -> Set<Game> {
+  games = @continuations().map(((game, _)) => game)
+  var winnable = Set.of(games.filter(game => game.is_won())), known = 0
+  while known < winnable.size {
+    known = winnable.size
+    for game in reverse games {
+      if Direction.all.any(move => game.after(move) is some(next) and winnable.has(next)) {
+        winnable.add(game)
+      }
+    }
+  }
+
+  winnable
+}
+
+// Where a route ends, if it's legal, repeats no game, and spoils the level with its last step.
+pub fn Game.spoiled_by(self, route: [Direction]) -> Game? {
+  var games: List<Game> = [self]
+  for move in route {
+    next = try games[games.size - 1].after(move)
+    if games.has(next) { return none }
+    games.push(next)
+  }
+
+  [.., before, end] = games else return none
+  if before.distance_to_exit() is not none and end.distance_to_exit() is none { end } else { none }
+}
