@@ -86,6 +86,12 @@ pub fn Check.verdict_on(self, position: Position) -> Verdict {
   @judge.verdict_on(position)
 }
 
+pub fn Check.start_verdict(self) -> Verdict {
+  require @is_finished()
+
+  @judge.verdicts[0]
+}
+
 // A route from the start into the finding that has this number, or none unless that's a trap.
 pub fn Check.route_into(self, number: Size) -> List<Direction>? {
   @judge.atlas.route_through(try @springs.get(number))

@@ -9,6 +9,15 @@ pub fn moves(arrows: Str) -> List<Direction> {
   arrows.bytes.map(arrow => Direction.all["^v<>".find(arrow) else panic("not an arrow")])
 }
 
+// Reads a route as the program writes it, as in "→×3 ↓".
+pub fn moves_in(line: Str) -> List<Direction> {
+  line.words().list().flat_map(word => {
+    (arrow, times) = word.cut_text("×")
+    move = Direction.all.first_where(way => way.arrow == arrow) else panic("not an arrow")
+    List.filled((times else "1").to_int() else panic("not a count"), move)
+  })
+}
+
 pub fn position_after(level: Level, route: [Direction]) -> Position {
   var position = Position.start(level)
   for move in route {

@@ -177,6 +177,16 @@ pub fn spot_in_source(text: Str, spot: Spot) -> Spot {
   Spot { ..spot, row }
 }
 
+// The line that each row of the map is on, counting from 1.
+pub fn map_line_numbers(text: Str) -> List<Size> {
+  var numbers = List<Size>()
+  for index, line in source_lines(text) {
+    if not is_comment(line) { numbers.push(index + 1) }
+  }
+
+  numbers
+}
+
 // There's a row for each line that isn't a comment, with a tile for each of its symbols.
 pub spec fn is_map_of(rows: [List<Tile>], lines: [Str]) -> Bool {
   rows.size == map_lines(lines).size

@@ -1,21 +1,25 @@
-// walk LEVEL [--budget N]
+// walk LEVEL [--budget N] [--check] [--check-budget N]
 //
-// Playtests a dungeon level on the terminal.
+// Playtests a dungeon level on the terminal, or checks it for a script.
 import cli
 import io
 import printf
 import screen_io { ScreenIo }
+import system
 import terminal
 import extra/term_ui as ui
 import ./app { App }
 import ./level_file
+import ./report
 import ./survey { Budget }
 import ./view
 
 // Walk a dungeon level, and see the moment that it becomes impossible to finish.
 data Options {
-  level: cli.File,           // the level, as text
+  level: cli.File,  // the level, as text
   budget: Budget = 200_000,  // explore at most N positions to judge each step
+  check: Bool,  // print the level's traps and what's unreached, with no terminal
+  check_budget: Budget = 2_000_000,  // explore at most N regions to check the level
 }
 
 Options is cli.Cli { level as "LEVEL", budget as "-b --budget" }
@@ -46,6 +50,12 @@ fn main() -> u8 {
   options = cli.read<Options>("walk") catch e { return cli.report(e) }
   path = options.level.path()
   source = level_file.read_source(path) catch e { return io.report(1, "walk: {e}") }
+  if options.check {
+    return report.run(source, options.check_budget) catch mistake {
+      io.report(1, "walk: {system.unquoted_line(mistake.message())}")
+    }
+  }
+
   var app = App.new(options.level.text(), source, options.budget)
   ending = run_on_screen(edit app, path) catch e {
     return io.report(1, "walk: can't use the terminal: {e}")

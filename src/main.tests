@@ -70,6 +70,28 @@ test "a budget has to be positive" {
   expect main() == 2
 }
 
+test "--check needs no terminal" {
+  Terminal.attached = false
+  Env.arguments = ["level.txt", "--check"]
+  expect main() == 3 and Log.lines.is_empty()
+  expect Stdout.out == "Exit: attainable\nTrap: line 1, column 2, left: ←\nComplete.\n"
+}
+
+test "the check has a budget of its own, which has to be positive" {
+  (option, budget, code) =
+    each(("--budget", "1", 3), ("--check-budget", "1", 4), ("--check-budget", "0", 2))
+  Env.arguments = ["level.txt", "--check", option, budget]
+  expect main() == code
+}
+
+test "--check prints only a message if the level is unreadable or has a mistake" {
+  Fs.files["wrong.txt"] = copy "; a comment\n@?*\n".bytes
+  (name, message) =
+    each(("missing.txt", "no such file"), ("wrong.txt", "walk: Line 2, column 2: ? isn't a tile."))
+  Env.arguments = [name, "--check"]
+  expect main() == 1 and Stdout.out.is_empty() and Log.lines.any(line => line.contains(message))
+}
+
 test "an edit by another program is noticed" {
   run_as_written()
   Stdin.after(2s, "q")

@@ -1,5 +1,6 @@
 // A Session runs the view with no terminal.
 import random
+import ./helpers { moves_in }
 import ./level { Direction }
 import ./model { Game, random_level }
 import ./survey { Budget }
@@ -174,18 +175,12 @@ test "the guide tells an exit that's out of reach from one that lies past the bu
     .contains(each("ATTAINABLE", "The budget ran out before a route to the exit"))
 }
 
-fn moves_in(word: Str) -> List<Direction> {
-  (arrow, times) = word.cut_text("×")
-  move = Direction.all.first_where(way => way.arrow == arrow) else panic("not an arrow")
-  List.filled((times else "1").to_int() else panic("not a count"), move)
-}
-
 test "the arrows on the screen replay in the plain model, key for key" (seed: u64) {
   text = random_level(seed)
   var screen = Screen.new(text)
   for key in ["d", "x"] {
     line = screen.press(key).lines()[21]
-    route = line.words().list().flat_map(word => moves_in(word))
+    route = moves_in(line)
     if route.is_empty() { continue }
 
     end = Game.new(text).after_route(route) else panic("the route has an illegal move")

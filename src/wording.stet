@@ -1,7 +1,8 @@
-// What the tool says about a walk.
+// What the tool says about a walk, and about a check.
+import ./check { Check, Finding }
 import ./dead_ends { DeadEnd }
 import ./guide { Goal }
-import ./level { Direction }
+import ./level { Direction, Level, Tile }
 import ./rules { Obstacle, is_at_exit, is_hopeless }
 import ./walk { Walk }
 
@@ -145,4 +146,33 @@ pub fn dead_end_distance(walk: Walk) -> Text {
 
 fn distance_away(distance: Size) -> Text {
   if distance == 0 { "here" } else { steps(distance) }
+}
+
+pub fn start_verdict(check: Check) -> Text {
+  "Exit: {if check.is_finished() { check.start_verdict().name } else { "…" }}"
+}
+
+pub fn progress(check: Check) -> Text {
+  if check.is_complete() { return "Complete." }
+  if check.is_finished() { return "The budget ran out, so there may be more." }
+  "Checking… {check.explored().with_commas()} explored"
+}
+
+// `line_numbers` has the line that each row of the map is on.
+pub fn finding(level: Level, line_numbers: [Size], found: Finding) -> Text {
+  place = "line {line_numbers[found.spot().row]}, column {found.spot().column + 1}"
+  match found {
+    :trap(_, move) => "Trap: {place}, {move.name}"
+    :unreached(spot) => "Unreached: {place}: {symbol(level.tile(spot))}"
+  }
+}
+
+fn symbol(thing: Tile) -> Text {
+  match thing {
+    :key(key) => "{Char(key.letter)}"
+    :door(door) => "{Char(door.letter.upper_ascii())}"
+    :switch(circuit) => "{circuit + 1}"
+    :exit => "*"
+    :outside | :wall | :floor | :gate(_, _) | :drop(_) => panic("it can't be called unreached")
+  }
 }
