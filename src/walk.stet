@@ -1,5 +1,6 @@
 // A walk through one version of a level, with all that has been found out along the way. An edited
 // level gets a new Walk, so no verdict can outlive the level that it's about.
+import ./check { Check }
 import ./dead_ends { DeadEnd, find_dead_end }
 import ./guide { Goal, Guide, guide_keeps_up, plan }
 import ./level { Direction, Level }
@@ -22,6 +23,8 @@ pub type Walk {
   pub readonly dead_end: DeadEnd? = none,
   pub readonly guide: Guide = :off,
   probe: Probe? = none,
+  // The check of the whole level. Once it's complete, it gives every verdict on the trail.
+  pub readonly check: Check? = none,
 }
   claim @trail.size == @moves.size + 1 and @trail[0].position == Position.start(@level.value)
   claim every at, move in @moves {
@@ -69,6 +72,7 @@ pub spec fn Walk.is_unjudged(self) -> Bool {
     and @dead_end is none
     and @guide is :off
     and @probe is none
+    and @check is none
 }
 
 pub fn Walk.new(take level: Level, budget: Budget) -> Walk {
@@ -107,7 +111,7 @@ pub fn Walk.go(edit self, move: Direction) -> ignorable Bool {
   position = step(@level.value, @position(), move) else return false
   proof hopeless_stays_hopeless(@level.value, @position(), move)
   proof guide_keeps_up(@guide, @level.value, @position(), move)
-  verdict: Verdict? = if @lamp() == :hopeless { :hopeless } else { none }
+  verdict: Verdict? = if @lamp() == :hopeless { :hopeless } else { @checked_verdict(position) }
 
   @survey = Survey.new(@level, position, @survey.budget)
   @dead_end = none
@@ -115,6 +119,10 @@ pub fn Walk.go(edit self, move: Direction) -> ignorable Bool {
   @trail.push(Visit { position, verdict })
   @moves.push(move)
   true
+}
+
+fn Walk.checked_verdict(self, position: Position) -> Verdict? {
+  if @check is some(check) and check.is_complete() { check.verdict_on(position) } else { none }
 }
 
 // Takes back all but the first `steps` moves.
@@ -160,6 +168,35 @@ pub fn Walk.lead_to(edit self, goal: Goal) {
 }
 
 pub fn Walk.dismiss_guide(edit self) { @guide = :off }
+
+pub fn Walk.has_finished_check(self) -> Bool { @check is some(check) and check.is_finished() }
+
+// Does a little more of the check, and starts it with this budget if there's none.
+pub fn Walk.advance_check(edit self, budget: Budget, effort: Size) {
+  if @has_finished_check() { return }
+
+  var check = @check.take() else Check.new(@level, budget)
+  check.advance(effort)
+  if check.is_complete() { @settle_by(check) }
+  @check = check
+}
+
+fn Walk.settle_by(edit self, check: Check) {
+  require check.is_complete()
+
+  @probe = none
+  for edit visit in @trail { visit.verdict = check.verdict_on(visit.position) }
+
+  // The lamp may now know more than the survey that has just finished.
+  if @trail[@moves.size].verdict == :hopeless and @dead_end is not none {
+    @dead_end = :nearest([])
+    if @guide == :no_route(:dead_end) { @guide = plan(:dead_end, @survey, @dead_end) }
+  }
+}
+
+pub fn Walk.discard_incomplete_check(edit self) {
+  if @check is some(check) and not check.is_complete() { @check = none }
+}
 
 // When the level became impossible to finish. Steps count from 1.
 pub type Blame =

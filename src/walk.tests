@@ -91,3 +91,66 @@ test "the lamp and the blame agree with the plain model, however she hurries" (s
     some(number) => expect walk.lamp() == :hopeless and walk.blame() == :step(number)
   }
 }
+
+fn Walk.finish_check(edit self, budget: Budget = 10_000) {
+  while not @has_finished_check() { @advance_check(budget, 20) }
+}
+
+test "a complete check settles every step, and the blame, whatever the walking budget" {
+  var walk = hurried_walk("*@>...>..", ">>>>>>", budget: 3)
+  walk.finish_check()
+  expect walk.blame() == :step(1) and not walk.is_exploring()
+  walk.set_budget(1)
+  walk.rewind()
+  expect walk.moves.is_empty() and walk.lamp() == :attainable
+  walk.go(:right)
+  expect walk.lamp() == :hopeless and walk.blame() == :step(1)
+}
+
+test "the distances and the routes still use the walking budget" {
+  var walk = hurried_walk("*....@....>.", "", budget: 3)
+  walk.finish_check()
+  walk.lead_to(:exit)
+  expect walk.lamp() == :attainable and walk.survey.distance_to_exit() is none
+  expect walk.dead_end == :unknown and walk.guide == :no_route(:exit)
+}
+
+test "a position that the check finds hopeless is a dead end" {
+  var walk = hurried_walk("@....#*", "", budget: 2)
+  walk.lead_to(:dead_end)
+  walk.finish_check()
+  expect walk.dead_end == :nearest([]) and walk.guide == :leading(:dead_end, [], true)
+}
+
+test "an incomplete check settles nothing, and only such a check is discarded" {
+  var walk = hurried_walk("*.@aaaa", "", budget: 1)
+  walk.finish_check(budget: 4)
+  expect walk.lamp() == :unknown
+  walk.discard_incomplete_check()
+  walk.finish_check()
+  walk.discard_incomplete_check()
+  expect walk.lamp() == :attainable and walk.has_finished_check()
+}
+
+test "every mark agrees with the plain model from the moment a check is complete" (seed: u64) {
+  text = random_level(seed)
+  winnable = Game.new(text).winnable_continuations()
+  var walk = Walk.new(Level.parse(text), 2), rng = random.new(seed)
+  for turn in 0..60 {
+    if turn == 30 { walk.finish_check() }
+    match rng.below(12) {
+      0 => walk.go_back_to(max(walk.moves.size - 1, 0))
+      1 => walk.set_budget(1 + rng.below(20))
+      2 | 3 => walk.explore(rng.below(10))
+      4 => walk.advance_check(10_000, rng.below(200))
+      else => walk.go(Direction.all[rng.below(4)])
+    }
+
+    if not walk.has_finished_check() { continue }
+    expect walk.blame() is none | some(:step(_) | :from_the_start)
+    for steps, visit in walk.trail {
+      game = Game.new(text).after_route(walk.moves[..steps]) else panic("the walk isn't legal")
+      expect visit.verdict == if winnable.has(game) { :attainable } else { :hopeless }
+    }
+  }
+}
