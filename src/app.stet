@@ -1,4 +1,5 @@
 // The state of the interface, and what the designer can do to it. There are no ports here.
+import ./check { Finding }
 import ./editor { Editor }
 import ./guide { Goal }
 import ./level { Direction, Level, Spot, spot_in_source }
@@ -55,6 +56,10 @@ pub type App {
   pub notice: Notice? = none,
   pub draft: Draft? = none,
   pub shows_help: Bool = false,
+  // The check belongs to the walk, so an edit discards it. Its budget and its list stay.
+  pub readonly check_budget: Budget,
+  pub readonly is_list_open: Bool = false,
+  pub readonly selected: Size = 0,
 }
   // A Walk's verdicts are true of its own level, so this makes them true of the latest text.
   claim if @stage is :walking(walk) { @source is some(text) and level_in(text) == walk.level.value }
@@ -64,10 +69,17 @@ fn level_in(text: Str) -> Level? {
   Level.parse(text) catch _ { none }
 }
 
-pub fn App.new(file_name: Str, source: Str, budget: Budget) -> App {
+pub const usual_check_budget = 2_000_000
+
+pub fn App.new(
+  file_name: Str,
+  source: Str,
+  budget: Budget,
+  check_budget: Budget = usual_check_budget,
+) -> App {
   claim result.source == source and result.stage.resumes(Bookmark { moves: [], budget })
 
-  App { file_name, source, stage: Stage.new(source, Bookmark { moves: [], budget }) }
+  App { file_name, source, stage: Stage.new(source, Bookmark { moves: [], budget }), check_budget }
 }
 
 // Retraces the bookmark's moves for as long as they're legal in this level.
@@ -107,6 +119,7 @@ pub fn App.load(edit self, source: Str) {
   bookmark = @stage.bookmark()
   @source = source
   @stage = Stage.new(source, bookmark)
+  @selected = 0
   @notice = if @stage is :walking(walk) {
     :news(wording.reloaded(walk.moves.size, bookmark.moves.size))
   } else {
@@ -157,13 +170,68 @@ pub fn App.cancel_editing(edit self) {
   }
 }
 
-pub fn App.is_exploring(self) -> Bool { @stage is :walking(walk) and walk.is_exploring() }
+pub fn App.is_exploring(self) -> Bool {
+  @stage is :walking(walk)
+    and (walk.is_exploring() or (@is_list_open and not walk.has_finished_check()))
+}
 
 // How many positions are explored between looks at the keyboard. This takes a few milliseconds.
 const effort = 10_000
 
+// How many doorways the check looks at meanwhile, which takes about as long.
+const check_effort = 1_000_000
+
+// An open list keeps the check going, and starts one if there's none.
 pub fn App.explore(edit self) {
-  if edit @stage is :walking(walk) { walk.explore(effort) }
+  if edit @stage is :walking(walk) {
+    if @is_list_open { walk.advance_check(@check_budget, check_effort) }
+    walk.explore(effort)
+  }
+}
+
+pub fn App.findings(self) -> [Finding] {
+  if @stage is :walking(walk) and walk.check is some(check) { check.findings } else { [] }
+}
+
+// A list that's open is out of sight while there's no level.
+pub fn App.shows_list(self) -> Bool { @is_list_open and @stage is :walking(_) }
+
+pub fn App.open_list(edit self) {
+  if @stage is not :walking(_) { return }
+  @is_list_open = true
+  @notice = none
+  @explore()
+}
+
+// This stops a check that's still working. One that has finished keeps its findings.
+pub fn App.close_list(edit self) {
+  if edit @stage is :walking(walk) and not walk.has_finished_check() {
+    walk.discard_incomplete_check()
+  }
+
+  @is_list_open = false
+  @notice = none
+}
+
+pub fn App.select(edit self, number: Size) {
+  if number < @findings().size { @selected = number }
+}
+
+pub fn App.double_check_budget(edit self) {
+  match @check_budget.checked_mul(2) {
+    some(budget) => @set_check_budget(budget)
+    none => @notice = :news(wording.largest_budget)
+  }
+}
+
+pub fn App.halve_check_budget(edit self) { @set_check_budget(@check_budget.ceil_div(2)) }
+
+fn App.set_check_budget(edit self, budget: Budget) {
+  if edit @stage is :walking(walk) { walk.discard_incomplete_check() }
+  if @findings().is_empty() { @selected = 0 }
+  @check_budget = budget
+  @notice = none
+  @explore()
 }
 
 pub type Command =
@@ -214,9 +282,8 @@ fn obey(edit walk: Walk, command: Command) -> Text? {
     :lead_to(goal) => walk.lead_to(goal)
     :follow_guide => if walk.guide.route().first() is some(move) { walk.go(move) }
     :dismiss_guide => walk.dismiss_guide()
-    :double_budget => walk.set_budget(
-      walk.survey.budget.checked_mul(2) else return "The budget can't be any larger."
-    )
+    :double_budget =>
+      walk.set_budget(walk.survey.budget.checked_mul(2) else return wording.largest_budget)
     :halve_budget => walk.set_budget(walk.survey.budget.ceil_div(2))
   }
 

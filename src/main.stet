@@ -8,7 +8,7 @@ import screen_io { ScreenIo }
 import system
 import terminal
 import extra/term_ui as ui
-import ./app { App }
+import ./app { App, usual_check_budget }
 import ./level_file
 import ./report
 import ./survey { Budget }
@@ -19,7 +19,7 @@ data Options {
   level: cli.File,  // the level, as text
   budget: Budget = 200_000,  // explore at most N positions to judge each step
   check: Bool,  // print the level's traps and what's unreached, with no terminal
-  check_budget: Budget = 2_000_000,  // explore at most N regions to check the level
+  check_budget: Budget = usual_check_budget,  // explore at most N regions to check the level
 }
 
 Options is cli.Cli { level as "LEVEL", budget as "-b --budget" }
@@ -56,7 +56,7 @@ fn main() -> u8 {
     }
   }
 
-  var app = App.new(options.level.text(), source, options.budget)
+  var app = App.new(options.level.text(), source, options.budget, options.check_budget)
   ending = run_on_screen(edit app, path) catch e {
     return io.report(1, "walk: can't use the terminal: {e}")
   }

@@ -3,6 +3,7 @@ import extra/term_ui as ui
 import extra/tui { Color, Key, Run, Style }
 import ./app { App, Command }
 import ./board
+import ./check_view
 import ./editor_view
 import ./survey { Verdict }
 import ./walk { Walk }
@@ -43,15 +44,20 @@ table light(verdict: Verdict?) -> Light {
 pub fn show(edit app: App, save: fn(edit App)) {
   if app.draft is not none { return editor_view.show(edit app, save) }
 
+  var selected = app.selected
   match app.stage {
-    :walking(walk) => walking_screen(app, walk)
+    :walking(walk) => selected = walking_screen(app, walk)
     :no_level(problem, _) => problem_screen(app, problem)
   }
 
+  app.select(selected)
   for (key, command) in bindings {
+    if app.shows_list() and check_view.keys.has(key) { continue }
     if ui.is_pressed(key) { app.obey(command) }
   }
 
+  if app.shows_list() { check_view.handle_keys(edit app) }
+  if ui.is_pressed(:char('c')) { app.open_list() }
   if ui.is_pressed(:char('e')) { app.start_editing() }
   if ui.is_pressed(:char('?')) { app.shows_help = true }
   if ui.is_pressed(:char('q')) { ui.quit() }
@@ -59,9 +65,15 @@ pub fn show(edit app: App, save: fn(edit App)) {
   if app.is_exploring() and ui.every("explore", 1ms) { app.explore() }
 }
 
-fn walking_screen(app: App, walk: Walk) {
+// Returns the number of the finding that's selected now.
+fn walking_screen(app: App, walk: Walk) -> Size {
+  var selected = app.selected
   ui.row(height: :fill, () => {
-    map_panel(app.file_name, walk)
+    ui.column(width: :fill, () => {
+      map_panel(app.file_name, walk)
+      if app.is_list_open { selected = check_view.panel(app, walk) }
+    })
+
     ui.column(width: :fixed(sidebar_width), () => {
       lamp_panel(walk)
       keys_panel(walk)
@@ -69,8 +81,16 @@ fn walking_screen(app: App, walk: Walk) {
     })
   })
 
-  status(app.notice, () => walk_status(walk))
-  key_line("←↑↓→ walk  u undo  r rewind  d dead end  x exit  e edit  ? help  q quit")
+  status(app.notice, () => walk_status(walk, app.is_list_open))
+  key_line(
+    if app.is_list_open {
+      "↑↓ select  + - check budget  Esc close  ? help  q quit"
+    } else {
+      "←↑↓→ walk  u undo  r rewind  d dead end  x exit  e edit  ? help  q quit"
+    }
+  )
+
+  selected
 }
 
 fn problem_screen(app: App, problem: Str) {
@@ -95,6 +115,7 @@ fn help_dialog(edit app: App) {
         ("Space", "take the route's next step"),
         ("Esc", "dismiss the route, or this help"),
         ("+ -", "double or halve the budget"),
+        ("c", "check the whole level for traps"),
         ("e", "edit the level"),
         ("q", "quit"),
       ]))
@@ -106,7 +127,10 @@ fn help_dialog(edit app: App) {
   })
 }
 
-fn walk_status(walk: Walk) {
+fn walk_status(walk: Walk, is_list_open: Bool) {
+  // This would offer + for the walking budget, but the list has that key.
+  if is_list_open and walk.lamp() == :unknown and wording.guidance(walk) is none { return }
+
   message = wording.guidance(walk) else wording.situation(walk)
   route = walk.guide.route()
   if route.is_empty() { return ui.text(message) }
@@ -116,7 +140,7 @@ fn walk_status(walk: Walk) {
 }
 
 fn map_panel(title: Str, walk: Walk) {
-  ui.panel(title, width: :fill, () => ui.canvas((edit frame) => {
+  ui.panel(title, height: :fill, () => ui.canvas((edit frame) => {
     board.draw(
       edit frame,
       walk.level.value,

@@ -7,8 +7,9 @@ import ./survey { Budget }
 
 type Screen { app: App, session: ui.Session }
 
-fn Screen.new(source: Str, budget: Budget = 1000) -> Screen {
-  Screen { app: App.new("level.txt", source, budget), session: ui.Session.new((80, 24)) }
+fn Screen.new(source: Str, budget: Budget = 1000, check_budget: Budget = 1000) -> Screen {
+  app = App.new("level.txt", source, budget, check_budget)
+  Screen { app, session: ui.Session.new((80, 24)) }
 }
 
 fn Screen.render(edit self) -> Text {
@@ -298,6 +299,96 @@ test "Esc asks before it throws away changes" {
   expect screen.press("\x1b").contains("ATTAINABLE")
 }
 
+const up = "\x1b[A"
+const down = "\x1b[B"
+const three_traps = "*A@a..\n###.A."
+
+test "c lists the findings beside the map, and settles the lamp" {
+  var screen = Screen.new("; title\n*A.@aA.#b", budget: 1)
+  expect screen.wait().contains("UNKNOWN")
+  expect screen.press("c").contains(
+    each(
+      "Exit: attainable",
+      "▸ Trap: line 2, column 6, right",
+      "  Unreached: line 2, column 9: b",
+      "Complete.",
+      "**A · @ a A",
+      "ATTAINABLE",
+      "✓   0 start",
+    )
+  )
+}
+
+test "up and down select a finding, and don't walk" {
+  (next, previous) = each((down, up), ("j", "k"))
+  var screen = Screen.new("{three_traps}\n##")
+  screen.press("llc")
+  expect screen.press(next).contains("▸ Trap: line 2, column 5, left")
+  expect screen.press(next.repeat(3)).contains("▸ Trap: line 2, column 5, right")
+  expect screen.press(previous.repeat(4)).contains("▸ Trap: line 2, column 5, down")
+  expect screen.app.stage is :walking(walk) and walk.moves.size == 2
+}
+
+test "the list scrolls" {
+  var screen = Screen.new("@*{"a".repeat(40)}")
+  expect not screen.press("c").contains("column 42")
+  expect screen.press(down.repeat(39))
+    .contains(each("▸ Unreached: line 1, column 42: a", "Complete.", "Esc close"))
+}
+
+test "the other keys work as usual while the list is open" {
+  var screen = Screen.new("*@>.")
+  expect screen.press("cl").contains(each("Spoiled by step 1", "Complete."))
+  expect screen.press("?\x1b").contains("Complete.")
+}
+
+test "+ and - change the check's budget, and an incomplete check runs again" {
+  var screen = Screen.new("@aa*", check_budget: 2)
+  expect screen.press("c").contains(each("Exit: unknown", "so there may be more."))
+  expect screen.press("+").contains(each("Complete.", "Check budget 4 ", "Budget    1,000"))
+  expect screen.press("---").contains(each("Complete.", "Check budget 1 "))
+  expect screen.press("+".repeat(64)).contains("can't be any larger")
+  expect screen.press("\x1b+").contains("Budget    2,000")
+}
+
+test "a complete check is kept when the list is closed" {
+  var screen = Screen.new(three_traps)
+  expect not screen.press("c{down}-----------\x1b").contains("Trap")
+  expect screen.press("c").contains(each("Complete.", "▸ Trap: line 2, column 5, left"))
+}
+
+test "keys are answered while the check works, and Esc stops it" {
+  var screen = Screen.new(keep.utf8_lossy(), check_budget: 2_000_000)
+  screen.wait()
+  expect screen.press("c").contains(each("Exit: …", "Checking…", "UNKNOWN"))
+  expect not screen.render().contains("Press +")
+  expect screen.press("?").contains("check the whole level")
+  screen.press("\x1b\x1b")
+  expect screen.app.stage is :walking(walk) and walk.check is none
+  expect not screen.app.is_exploring()
+}
+
+test "an edit discards the check and all that it settled, but keeps its budget" {
+  var screen = Screen.new("; old\n*....@>.", budget: 1)
+  expect screen.press("c+\x1b").contains("ATTAINABLE")
+  screen.app.load("; new\n*....@>.")
+  expect screen.wait().contains("UNKNOWN") and screen.app.findings().is_empty()
+  expect screen.press("c").contains(each("ATTAINABLE", "Check budget 2,000"))
+}
+
+test "an open list starts afresh after an edit, even one that broke the level meanwhile" {
+  var screen = Screen.new(three_traps)
+  screen.press("c{down}")
+  if each(true, false) {
+    screen.app.load("@")
+    expect not screen.wait().contains("Check")
+  }
+
+  screen.app.load("b#c#*@")
+  expect not screen.render().contains("Trap")
+  expect screen.wait().contains("▸ Unreached: line 1, column 1: b")
+}
+
 test "? shows the keys and the tiles" {
   var screen = Screen.new("@*")
   expect screen.press("?").contains(each("rewind to before it was spoiled", "switches, which flip"))
@@ -307,7 +398,7 @@ test "? shows the keys and the tiles" {
 test "each screen can be drawn at any size" (seed: u64, columns: u8, rows: u8) {
   var screen = Screen.new(random_level(seed))
   screen.session.resize((Int(columns), Int(rows)))
-  screen.press("d?\x1be")
+  screen.press("dc?\x1be")
   expect screen.app.draft is not none
 }
 
@@ -322,7 +413,7 @@ test "any keys can be pressed, even on a tiny screen" (
   rows: Rows,
   choices: Choices,
 ) {
-  keys = "hjklur0dx +-e?#\x1b\x7f\r\x0f\x0b"
+  keys = "hjklur0dxc +-e?#\x1b\x7f\r\x0f\x0b"
   var screen = Screen.new(random_level(seed), budget: 8)
   screen.session.resize((Int(columns), Int(rows)))
   for choice in choices { screen.press("{Char(keys[choice % keys.size])}") }

@@ -8,6 +8,8 @@ import ./walk { Walk }
 
 pub fn steps(count: Size) -> Text { count.with_noun("step", "steps") }
 
+pub const largest_budget = "The budget can't be any larger."
+
 pub fn obstacle(reason: Obstacle) -> Text {
   match reason {
     :finished => "You're out. Press u to step back in, or 0 to start again."
