@@ -217,6 +217,15 @@ pub fn App.select(edit self, number: Size) {
   if number < @findings().size { @selected = number }
 }
 
+pub fn App.lead_into_selected(edit self) {
+  if edit @stage is :walking(walk) and walk.lead_into_trap(@selected) {
+    @close_list()
+    @explore()
+  } else if not @findings().is_empty() {
+    @notice = :news("No walk reaches it, so there's no route.")
+  }
+}
+
 pub fn App.double_check_budget(edit self) {
   match @check_budget.checked_mul(2) {
     some(budget) => @set_check_budget(budget)

@@ -42,6 +42,7 @@ fn findings_list(app: App, check: Check) -> Size {
 pub fn handle_keys(edit app: App) {
   if ui.is_pressed(:char('k')) { app.select(max(app.selected - 1, 0)) }
   if ui.is_pressed(:char('j')) { app.select(app.selected + 1) }
+  if ui.is_pressed(:enter) { app.lead_into_selected() }
   if ui.is_pressed(:escape) { app.close_list() }
   if ui.is_pressed(:char('+')) { app.double_check_budget() }
   if ui.is_pressed(:char('-')) { app.halve_check_budget() }

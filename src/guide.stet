@@ -11,6 +11,7 @@ pub type Guide =
   | planning(Goal)
   | leading(Goal, route: List<Direction>, is_shortest: Bool)  // The route is what's left to walk.
   | no_route(Goal)
+  | into_trap(route: List<Direction>)
 
 pub spec fn leads_to(goal: Goal, level: Level, from: Position, route: [Direction]) -> Bool {
   match goal {
@@ -38,7 +39,7 @@ pub spec fn Guide.agrees_with(self, survey: Survey, dead_end: DeadEnd?) -> Bool 
     :planning(:dead_end) => dead_end is none
     :no_route(:exit) => survey.verdict() is some(:hopeless | :unknown)
     :no_route(:dead_end) => dead_end is some(:nowhere | :unknown)
-    :off | :leading(_, _, _) => true
+    :off | :leading(_, _, _) | :into_trap(_) => true
   }
 }
 
@@ -70,16 +71,18 @@ pub fn plan(goal: Goal, survey: Survey, dead_end: DeadEnd?) -> Guide {
 }
 
 pub fn Guide.route(self) -> [Direction] {
-  if self is :leading(_, route, _) { route } else { [] }
+  if self is :leading(_, route, _) | :into_trap(route) { route } else { [] }
 }
 
-// A move that strays from the route calls for a new one. A move past its end dismisses the guide.
+// A move that strays from the route calls for a new one. A move past its end dismisses the guide,
+// and so does straying from the way into a trap.
 pub fn Guide.after(self, move: Direction) -> Guide {
   match self {
     :off | :no_route(_) | :leading(_, [], _) => :off
     :leading(goal, route, is_shortest) if route[0] == move =>
       :leading(goal, route[1..], is_shortest)
     :leading(goal, _, _) | :planning(goal) => :planning(goal)
+    :into_trap(route) => if route.first() == move { :into_trap(route[1..]) } else { :off }
   }
 }
 

@@ -84,7 +84,7 @@ fn walking_screen(app: App, walk: Walk) -> Size {
   status(app.notice, () => walk_status(walk, app.is_list_open))
   key_line(
     if app.is_list_open {
-      "↑↓ select  + - check budget  Esc close  ? help  q quit"
+      "↑↓ select  Enter route  + - check budget  Esc close  ? help  q quit"
     } else {
       "←↑↓→ walk  u undo  r rewind  d dead end  x exit  e edit  ? help  q quit"
     }
@@ -116,6 +116,7 @@ fn help_dialog(edit app: App) {
         ("Esc", "dismiss the route, or this help"),
         ("+ -", "double or halve the budget"),
         ("c", "check the whole level for traps"),
+        ("Enter", "lead me into the selected trap"),
         ("e", "edit the level"),
         ("q", "quit"),
       ]))

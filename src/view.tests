@@ -389,6 +389,36 @@ test "an open list starts afresh after an edit, even one that broke the level me
   expect screen.wait().contains("▸ Unreached: line 1, column 1: b")
 }
 
+test "Enter offers a trap's route from the start, and its last step is the one to blame" {
+  var screen = Screen.new("*.@..>.", budget: 1)
+  text = screen.press("hc\r")
+  expect text.contains("A route into the trap: 3 steps.") and text.contains("\n →×3")
+  expect not text.contains("Complete.")
+  for _ in 0..2 { expect screen.press(" ").contains("ATTAINABLE") }
+  expect screen.press(" ").contains(each("HOPELESS", "Spoiled by step 3 (→ took a drop)."))
+  expect screen.press("r").contains(each("ATTAINABLE", "step 3 (→ took a drop), which spoiled it"))
+}
+
+test "straying dismisses a trap's route, as do Esc and an edit, but a refused move doesn't" {
+  var screen = Screen.new("*.@..>.")
+  expect screen.press("c\rlk").contains("A route into the trap: 2 steps.")
+  if each(true, false) { screen.press(each("h", "\x1b")) } else { screen.app.load("*.@..>..") }
+  expect not screen.wait().contains("route")
+}
+
+test "Enter does nothing without a trap" {
+  var screen = Screen.new("@.*b")
+  expect screen.press("lc\r").contains(each("No walk reaches it", "Complete.", "Exit      1 step"))
+  screen = Screen.new("@.*")
+  expect screen.press("lc\r").contains(each("Complete.", "Exit      1 step"))
+}
+
+test "an incomplete check offers the routes that it has" {
+  var screen = Screen.new(".<@aaaaaaaa\n##*", check_budget: 8)
+  expect screen.press("c").contains("so there may be more.")
+  expect screen.press("\r ").contains("HOPELESS")
+}
+
 test "? shows the keys and the tiles" {
   var screen = Screen.new("@*")
   expect screen.press("?").contains(each("rewind to before it was spoiled", "switches, which flip"))

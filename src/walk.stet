@@ -167,6 +167,14 @@ pub fn Walk.lead_to(edit self, goal: Goal) {
   @guide = plan(goal, @survey, @dead_end)
 }
 
+// Goes back to the start and offers a route into the finding with this number, if that's a trap.
+pub fn Walk.lead_into_trap(edit self, number: Size) -> Bool {
+  route = (@check else return false).route_into(number) else return false
+  @go_back_to(0)
+  @guide = :into_trap(route)
+  true
+}
+
 pub fn Walk.dismiss_guide(edit self) { @guide = :off }
 
 pub fn Walk.has_finished_check(self) -> Bool { @check is some(check) and check.is_finished() }

@@ -86,7 +86,8 @@ pub fn guidance(walk: Walk) -> Text? {
   }
 
   match walk.guide {
-    :off | :leading(_, [], _) => none
+    :off | :leading(_, [], _) | :into_trap([]) => none
+    :into_trap(route) => "A route into the trap: {steps(route.size)}. Space takes the next."
     :planning(goal) => "Looking for a route to {goal_name(goal)}…"
     :leading(goal, route, true) =>
       "Shortest route to {goal_name(goal)}: {steps(route.size)}. Space takes the next."
