@@ -1,6 +1,7 @@
 // Draws a level's map. A tile is two columns wide, so that it looks square, and shows the symbol
 // that it's written with.
 import extra/tui { Color, Frame, Run, Style }
+import ./check { Finding }
 import ./level { Direction, Level, Spot, Tile }
 import ./rules { Position }
 
@@ -73,16 +74,23 @@ pub fn Camera.fill(self, edit frame: Frame, picture_at: fn(Spot) -> Run) {
   }
 }
 
+// The view follows the selected finding if there is one, and otherwise the player.
 pub fn draw(
   edit frame: Frame,
   level: Level,
   position: Position,
   player_color: Color,
   route: [Direction] = [],
+  findings: [Finding] = [],
+  selected: Finding? = none,
 ) {
   width = level.rows.map(row => row.size).max() else 0
-  camera = Camera.new(frame, (width, level.rows.size), position.spot)
+  camera = Camera.new(frame, (width, level.rows.size), selected?.spot() else position.spot)
   camera.fill(edit frame, spot => picture(position.tile(level, spot)))
+  for finding in findings {
+    draw_finding(edit frame, camera, finding, is_selected: false)
+  }
+
   draw_route(edit frame, camera, level, position, route)
 
   // The player covers half of a tile, so the other half shows what she's standing on.
@@ -96,6 +104,19 @@ pub fn draw(
     text: "@",
     style: Style { color: player_color, bold: true, reverse: true },
   })
+
+  if selected is some(finding) { draw_finding(edit frame, camera, finding, is_selected: true) }
+}
+
+// The mark goes beside the tile's symbol.
+fn draw_finding(edit frame: Frame, camera: Camera, finding: Finding, is_selected: Bool) {
+  (mark, color): (Str, Color) = match finding {
+    :trap(_, _) => ("!", :red)
+    :unreached(_) => ("?", :yellow)
+  }
+
+  (column, row) = camera.cell(finding.spot())
+  frame.put(column + 1, row, mark, Style { color, bold: true, reverse: is_selected })
 }
 
 // Marks each tile with the way to leave it. The marks stop where the route first crosses itself,

@@ -3,6 +3,7 @@ import extra/term_ui as ui
 import extra/tui { Color, Key, Run, Style }
 import ./app { App, Command }
 import ./board
+import ./check { Finding }
 import ./check_view
 import ./editor_view
 import ./survey { Verdict }
@@ -70,7 +71,7 @@ fn walking_screen(app: App, walk: Walk) -> Size {
   var selected = app.selected
   ui.row(height: :fill, () => {
     ui.column(width: :fill, () => {
-      map_panel(app.file_name, walk)
+      map_panel(app, walk)
       if app.is_list_open { selected = check_view.panel(app, walk) }
     })
 
@@ -120,7 +121,10 @@ fn help_dialog(edit app: App) {
         ("e", "edit the level"),
         ("q", "quit"),
       ]))
-      ui.column(() => legend())
+      ui.column(() => {
+        legend()
+        glossary([("!", "the check's traps"), ("?", "and what's unreached")])
+      })
     })
 
     if ui.is_pressed(:escape) or ui.is_pressed(:char('?')) { app.shows_help = false }
@@ -140,14 +144,17 @@ fn walk_status(walk: Walk, is_list_open: Bool) {
   ui.label(wording.arrows(route), style: board.route_style)
 }
 
-fn map_panel(title: Str, walk: Walk) {
-  ui.panel(title, height: :fill, () => ui.canvas((edit frame) => {
+fn map_panel(app: App, walk: Walk) {
+  selected: Finding? = if app.is_list_open { app.findings().get(app.selected) } else { none }
+  ui.panel(app.file_name, height: :fill, () => ui.canvas((edit frame) => {
     board.draw(
       edit frame,
       walk.level.value,
       walk.position(),
       light(walk.lamp()).color,
       walk.guide.route(),
+      app.findings(),
+      selected,
     )
   }))
 }

@@ -312,7 +312,7 @@ test "c lists the findings beside the map, and settles the lamp" {
       "▸ Trap: line 2, column 6, right",
       "  Unreached: line 2, column 9: b",
       "Complete.",
-      "**A · @ a A",
+      "**A · @ a A!· ██b?",
       "ATTAINABLE",
       "✓   0 start",
     )
@@ -417,6 +417,20 @@ test "an incomplete check offers the routes that it has" {
   var screen = Screen.new(".<@aaaaaaaa\n##*", check_budget: 8)
   expect screen.press("c").contains("so there may be more.")
   expect screen.press("\r ").contains("HOPELESS")
+}
+
+test "the marks stay when the list is closed, and go at an edit" {
+  var screen = Screen.new("b#*@>.")
+  expect screen.press("c\x1b").contains("b?██**@ >!·")
+  screen.app.load("; a comment\nb#*@>.")
+  expect screen.wait().contains("b ██**@ >>·")
+}
+
+test "selecting a finding brings it into view, until the list is closed" {
+  var screen = Screen.new("b#*@\n{"#\n".repeat(30)}{"#".repeat(60)}c")
+  expect screen.press("c").contains("b?██**@") and not screen.render().contains("c?")
+  expect screen.press(down).contains("██c?") and not screen.render().contains("b?")
+  expect screen.press("\x1b").contains("b?██**@")
 }
 
 test "? shows the keys and the tiles" {

@@ -14,6 +14,53 @@ fn wait_for(terminal: net.Conn, edit screen: tui.Pane, text: Str) {
   }
 }
 
+const keep: [u8] = embed "../levels/keep.txt"
+
+fn expect_shown(screen: tui.Pane, text: Str, is_shown: Bool = true) {
+  frame = screen.frame(0).text()
+  if frame.contains(text) != is_shown { panic("it's wrong about {text} in {frame}") }
+}
+
+// The Keep is too large for the walking budget, so every verdict here comes from the check.
+fn follow_the_keeps_last_trap(terminal: net.Conn, edit screen: tui.Pane) {
+  io.save("level.txt", keep)
+  wait_for(terminal, edit screen, "UNKNOWN")
+  terminal.add("c".bytes)
+  wait_for(terminal, edit screen, "Complete.")
+  expect_shown(screen, "ATTAINABLE")
+  terminal.add("\x1b[B".repeat(4).bytes)
+  wait_for(terminal, edit screen, "▸ Trap: line 15, column 29, down")
+
+  offer = "A route into the trap: "
+  terminal.add("\r".bytes)
+  wait_for(terminal, edit screen, "Space takes the next.")
+  steps = screen.frame(0).text().cut_text(offer).1?.cut(' ').0.to_int() else panic("no route")
+  for left in reverse 1..steps {
+    terminal.add(" ".bytes)
+    wait_for(terminal, edit screen, "{offer}{left} step")
+    expect_shown(screen, "ATTAINABLE")
+  }
+
+  terminal.add(" ".bytes)
+  wait_for(terminal, edit screen, "Spoiled by step {steps} (")
+  expect_shown(screen, "HOPELESS")
+  terminal.add("r".bytes)
+  wait_for(terminal, edit screen, "which spoiled it.")
+  expect_shown(screen, "Rewound to just before step {steps} (")
+  expect_shown(screen, "!")
+
+  terminal.add("0".bytes)
+  wait_for(terminal, edit screen, "@ · · · · · · ██")
+  io.save("level.txt", keep.replace("twenty", "20"))
+  wait_for(terminal, edit screen, "The budget ran out before an exit was found.")
+  expect_shown(screen, "UNKNOWN")
+  expect_shown(screen, "!", is_shown: false)
+  terminal.add("c".bytes)
+  wait_for(terminal, edit screen, "Checking…")
+  terminal.add("\x1b".bytes)
+  wait_for(terminal, edit screen, "u undo")
+}
+
 fn main() {
   program = settings.program("PROGRAM") else panic("PROGRAM isn't set")
   options = exec.Start {
@@ -38,6 +85,8 @@ fn main() {
   terminal.add("e\x1b[D.\x13".bytes)
   wait_for(terminal, edit screen, "none from here")
   if io.read_text("level.txt") != "..@.*\n" { panic("the edit wasn't saved") }
+
+  follow_the_keeps_last_trap(terminal, edit screen)
 
   terminal.add("++".bytes)
   wait_for(terminal, edit screen, "Budget    800,000")
