@@ -1,8 +1,9 @@
 // A breadth-first search of a level's regions, from its start and within a budget.
 import ./floor_plan { FloorPlan }
 import ./level { Direction, Level }
-import ./region { Region, stroll_to }
+import ./region { Region }
 import ./rules { Position, step }
+import ./stroll { stroll_to }
 import ./survey { Budget }
 
 // A move out of the region that's numbered `from`. There are millions, so they're kept small.

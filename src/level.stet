@@ -296,9 +296,23 @@ pub fn Level.tile(self, spot: Spot) -> Tile {
 
 // Where every tile is, apart from walls and the outside, by row and then by column.
 pub fn Level.spots(self) -> List<Spot> {
+  claim every spot: Spot {
+    result.has(spot) == (tile_at(@rows, spot) is not :wall | :outside)
+  }
+
   var spots = List<Spot>()
   for row, tiles in @rows {
+    invariant every spot: Spot {
+      spots.has(spot) == (spot.row < row and tile_at(@rows, spot) is not :wall | :outside)
+    }
+
     for column, tile in tiles {
+      invariant every spot: Spot {
+        spots.has(spot)
+          == ((spot.row < row or (spot.row == row and spot.column < column))
+            and tile_at(@rows, spot) is not :wall | :outside)
+      }
+
       if tile is not :wall | :outside { spots.push(Spot { column, row }) }
     }
   }

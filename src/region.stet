@@ -1,18 +1,8 @@
-// A stroll is a walk that changes no key, door or switch. A region is the positions that she can
-// stroll between both ways, so they all have the same verdict.
+// A region is the positions that she can stroll between both ways, so they all have the same
+// verdict.
 import ./floor_plan { FloorPlan }
-import ./level { Direction, Level, Spot }
 import ./rules { Position }
-
-// Whether she can both enter and leave this tile by `move`, without changing anything.
-fn is_open(level: Level, position: Position, spot: Spot, move: Direction) -> Bool {
-  match position.tile(level, spot) {
-    :floor | :gate(_, true) => true
-    :drop(way) => way == move
-    :switch(circuit) => not level.has_gates[circuit]
-    :outside | :wall | :exit | :key(_) | :door(_) | :gate(_, false) => false
-  }
-}
+import ./stroll { is_open }
 
 // Some of a plan's rooms, as a list and as a flag for each room.
 data Rooms { numbers: List<Size>, has: List<Bool> }
@@ -83,31 +73,4 @@ pub fn Region.effort(self, plan: FloorPlan) -> Int {
 
 fn Rooms.doorway_count(self, plan: FloorPlan) -> Int {
   @numbers.sum(room => plan.doorways_from[room].size)
-}
-
-// A shortest stroll to `goal`, which has to be in her region.
-pub fn stroll_to(level: Level, from: Position, goal: Spot) -> List<Direction> {
-  // The search spreads from the goal, and notes the way back to it from each tile.
-  var spots = Set.of([goal]), ways_back: List<Direction> = [:up], done = 0
-  while not spots.has(from.spot) {
-    spot = spots.key_at(done)
-    for move in Direction.all {
-      next = spot.neighbor(move) else continue
-      back = move.opposite()
-      if is_open(level, from, next, back) and is_open(level, from, spot, back) and spots.add(next) {
-        ways_back.push(back)
-      }
-    }
-
-    done += 1
-  }
-
-  var route = List<Direction>(), spot = from.spot
-  while spot != goal {
-    move = ways_back[spots.position(spot) else panic("the way back has been searched")]
-    route.push(move)
-    spot = spot.neighbor(move) else panic("the way back stays on the map")
-  }
-
-  route
 }

@@ -1,7 +1,9 @@
 import random
 import ./helpers { moves, position_after }
+import ./level { Direction, Level, Spot }
 import ./model { Game, random_level }
 import ./rules { step }
+import ./stroll { stroll_to }
 
 fn columns_around(text: Str, arrows: Str) -> List<Size> {
   plan = FloorPlan.new(Frozen.of(Level.parse(text)))
@@ -25,17 +27,6 @@ test "it takes in drops that she can come back from, and what lies between them"
 
 test "any other drop, an exit or a working switch is a region by itself" {
   expect columns_around(each("@>.*", "@*.", "@1.(*"), ">") == [1]
-}
-
-test "a stroll goes around what would change the position" {
-  level = Level.parse("@a.\n...\n*")
-  expect stroll_to(level, Position.start(level), Spot { column: 2, row: 0 }) == moves("v>>^")
-  expect stroll_to(level, Position.start(level), level.start) == []
-}
-
-test "a stroll takes a drop only the way that it points" {
-  level = Level.parse("@<.\n.>.\n*")
-  expect stroll_to(level, Position.start(level), Spot { column: 2, row: 0 }) == moves("v>>^")
 }
 
 test "regions, their ways out and strolls agree with the plain model" (seed: u64) {

@@ -174,6 +174,10 @@ pub spec fn is_hopeless(level: Level, from: Position) -> Bool {
   every route: AnyRoute { not leads_to_exit(level, from, route.moves) }
 }
 
+pub spec fn can_reach(level: Level, from: Position, to: Position) -> Bool {
+  any route: AnyRoute { replay(level, from, route.moves) == to }
+}
+
 pub spec fn leads_to_dead_end(level: Level, from: Position, route: [Direction]) -> Bool {
   replay(level, from, route) is some(end) and is_hopeless(level, end)
 }
@@ -273,5 +277,47 @@ pub proof fn hopeless_stays_hopeless(level: Level, from: Position, move: Directi
       longer = AnyRoute { moves: [move] + route.moves }
       prove not leads_to_exit(level, from, longer.moves)
     }
+  }
+}
+
+pub proof fn replay_of_two(level: Level, from: Position, first: [Direction], second: [Direction]) {
+  claim if replay(level, from, first) is some(middle) {
+    replay(level, from, first + second) == replay(level, middle, second)
+  }
+
+  decreases first.size
+
+  if first.size > 0 and step(level, from, first[0]) is some(next) {
+    replay_of_two(level, next, first[1..], second)
+    prove (first + second)[1..] == first[1..] + second
+  }
+}
+
+pub proof fn walks_join(level: Level, from: Position, middle: Position, to: Position) {
+  claim if can_reach(level, from, middle) and can_reach(level, middle, to) {
+    can_reach(level, from, to)
+  }
+
+  prove every first: AnyRoute {
+    every second: AnyRoute {
+      if replay(level, from, first.moves) == middle and replay(level, middle, second.moves) == to {
+        can_reach(level, from, to)
+      }
+    }
+  } by {
+    replay_of_two(level, from, first.moves, second.moves)
+    prove replay(level, from, AnyRoute { moves: first.moves + second.moves }.moves) == to
+  }
+}
+
+pub proof fn hope_flows_back(level: Level, from: Position, to: Position) {
+  claim if can_reach(level, from, to) and is_hopeless(level, from) { is_hopeless(level, to) }
+
+  prove every route: AnyRoute {
+    if can_reach(level, from, to) and is_hopeless(level, from) {
+      not leads_to_exit(level, to, route.moves)
+    }
+  } by {
+    if replay(level, to, route.moves) is some(end) { walks_join(level, from, to, end) }
   }
 }

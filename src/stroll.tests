@@ -1,0 +1,12 @@
+import ./helpers { moves }
+
+test "a stroll goes around what would change the position" {
+  level = Level.parse("@a.\n...\n*")
+  expect stroll_to(level, Position.start(level), Spot { column: 2, row: 0 }) == moves("v>>^")
+  expect stroll_to(level, Position.start(level), level.start) == []
+}
+
+test "a stroll takes a drop only the way that it points" {
+  level = Level.parse("@<.\n.>.\n*")
+  expect stroll_to(level, Position.start(level), Spot { column: 2, row: 0 }) == moves("v>>^")
+}
