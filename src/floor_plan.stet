@@ -203,3 +203,20 @@ pub proof fn room_is_in_one_region(plan: FloorPlan, position: Position, one: Spo
     )
   }
 }
+
+pub proof fn rooms_have_a_doorway(plan: FloorPlan, from: Spot, move: Direction, to: Spot) {
+  claim if from.neighbor(move) == to
+      and plan.room_numbers.get(from) is some(room)
+      and plan.room_numbers.get(to) is some(to_room)
+      and room != to_room {
+    any number in plan.doorways_from[room] {
+      number < plan.doorways.size and plan.doorways[number] == Doorway { from, move, to, to_room }
+    }
+  }
+
+  if plan.room_numbers.get(from) is some(room) and plan.room_numbers.get(to) is some(to_room) {
+    if plan.doorways.find(Doorway { from, move, to, to_room }) is some(found) {
+      prove plan.doorways_from[room].has(found)
+    }
+  }
+}
