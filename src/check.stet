@@ -94,5 +94,7 @@ pub fn Check.start_verdict(self) -> Verdict {
 
 // A route from the start into the finding that has this number, or none unless that's a trap.
 pub fn Check.route_into(self, number: Size) -> List<Direction>? {
-  @judge.atlas.route_through(try @springs.get(number))
+  passage = try @springs.get(number)
+  doorway = @judge.atlas.plan.doorways[passage.doorway]
+  @judge.atlas.route_to(passage.from, doorway.from) + [doorway.move]
 }

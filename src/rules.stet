@@ -178,6 +178,10 @@ pub spec fn can_reach(level: Level, from: Position, to: Position) -> Bool {
   any route: AnyRoute { replay(level, from, route.moves) == to }
 }
 
+pub spec fn is_reachable(level: Level, position: Position) -> Bool {
+  can_reach(level, Position.start(level), position)
+}
+
 pub spec fn leads_to_dead_end(level: Level, from: Position, route: [Direction]) -> Bool {
   replay(level, from, route) is some(end) and is_hopeless(level, end)
 }
@@ -307,6 +311,23 @@ pub proof fn walks_join(level: Level, from: Position, middle: Position, to: Posi
   } by {
     replay_of_two(level, from, first.moves, second.moves)
     prove replay(level, from, AnyRoute { moves: first.moves + second.moves }.moves) == to
+  }
+}
+
+pub proof fn start_is_reachable(level: Level) {
+  claim is_reachable(level, Position.start(level))
+
+  prove replay(level, Position.start(level), AnyRoute { moves: [] }.moves) == Position.start(level)
+}
+
+pub proof fn step_is_a_walk(level: Level, from: Position, move: Direction) {
+  claim if step(level, from, move) is some(to) {
+    can_reach(level, from, to) and if is_reachable(level, from) { is_reachable(level, to) }
+  }
+
+  if step(level, from, move) is some(to) {
+    prove replay(level, from, AnyRoute { moves: [move] }.moves) == to
+    walks_join(level, Position.start(level), from, to)
   }
 }
 
