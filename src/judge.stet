@@ -1,10 +1,13 @@
 // Gives a verdict on each region of an atlas, a little at a time. Hope spreads backward from the
 // exits and from the regions that were cut short, and those that it never reaches are hopeless.
-import ./atlas { Atlas }
+import ./atlas { Atlas, complete_atlas_misses_nothing, move_is_charted, passage_is_a_walk }
 import ./dead_ends { hope }
-import ./level { Level }
-import ./rules { Position, is_at_exit }
-import ./survey { Budget, Verdict }
+import ./level { Direction, Level }
+import ./rules {
+  AnyRoute, Position, hope_flows_back, is_at_exit, is_hopeless, is_reachable, leads_to_exit, step,
+}
+import ./stroll { region_shares_a_fate, stroll_is_a_walk }
+import ./survey { Budget, Verdict, is_true_of }
 
 pub type Judge {
   pub readonly atlas: Atlas,
@@ -13,8 +16,28 @@ pub type Judge {
   // The regions whose hope is still to be passed back through their entrances.
   pending: List<Size> = [],
 }
+  claim @verdicts.is_empty() or (@atlas.is_finished() and is_well_founded(@atlas, @verdicts))
+  claim every at in @pending { at < @verdicts.size }
+  claim every at in 0..@verdicts.size { @pending.has(at) or has_spread(@atlas, @verdicts, at) }
+
+// No region has lost the hope that it began with, or gained any without a reason.
+spec fn is_well_founded(atlas: Atlas, verdicts: [Verdict]) -> Bool {
+  verdicts.size == atlas.homes.size and every at, verdict in verdicts {
+    hope(verdict) >= hope(own_verdict(atlas, at))
+      and (if verdict == :unknown { not atlas.cut_short.is_empty() })
+      and (if verdict == :attainable { not is_hopeless(atlas.level(), atlas.homes.key_at(at)) })
+  }
+}
+
+spec fn has_spread(atlas: Atlas, verdicts: [Verdict], to: Int) -> Bool {
+  every passage in atlas.entrances[to] { hope(verdicts[passage.from]) >= hope(verdicts[to]) }
+}
 
 pub fn Judge.new(take level: Frozen<Level>, budget: Budget) -> Judge {
+  claim result.atlas.plan.level == level
+    and result.atlas.budget == budget
+    and not result.is_finished()
+
   Judge { atlas: Atlas.new(level, budget) }
 }
 
@@ -22,6 +45,8 @@ pub fn Judge.is_finished(self) -> Bool { not @verdicts.is_empty() and @pending.i
 
 // Looks at about `effort` doorways.
 pub fn Judge.advance(edit self, effort: Size) {
+  claim @atlas.plan.level == old @atlas.plan.level and @atlas.budget == old @atlas.budget
+
   if @verdicts.is_empty() {
     @atlas.advance(effort)
     if not @atlas.is_finished() { return }
@@ -39,8 +64,24 @@ fn Judge.spread_next(edit self) -> Int {
 
   to = @pending.remove(@pending.size - 1)
   verdict = @verdicts[to]
-  for passage in @atlas.entrances[to] {
+  for done, passage in @atlas.entrances[to] {
+    invariant is_well_founded(@atlas, @verdicts) and @verdicts[to] == verdict
+    invariant every at in @pending { at < @verdicts.size }
+    invariant every at in 0..@verdicts.size {
+      at == to or @pending.has(at) or has_spread(@atlas, @verdicts, at)
+    }
+
+    invariant every earlier in @atlas.entrances[to][..done] {
+      hope(@verdicts[earlier.from]) >= hope(verdict)
+    }
+
     if hope(@verdicts[passage.from]) < hope(verdict) {
+      proof passage_is_a_walk(@atlas, to, passage)
+      proof hope_flows_back(
+        @atlas.level(),
+        @atlas.homes.key_at(passage.from),
+        @atlas.homes.key_at(to),
+      )
       @verdicts[passage.from] = verdict
       @pending.push(passage.from)
     }
@@ -58,6 +99,46 @@ fn own_verdict(atlas: Atlas, at: Size) -> Verdict {
 // The verdict on any position that a walk can reach.
 pub fn Judge.verdict_on(self, position: Position) -> Verdict {
   require @is_finished()
+  claim is_true_of(result, @atlas.level(), position)
+  claim if @atlas.is_complete() and is_reachable(@atlas.level(), position) { result != :unknown }
 
-  @verdicts[@atlas.locate(position) else return :unknown]
+  proof complete_atlas_misses_nothing(@atlas, position)
+  at = @atlas.locate(position) else return :unknown
+  proof verdict_is_true(self, at, position)
+  @verdicts[at]
+}
+
+pub proof fn verdict_is_true(judge: Judge, at: Size, position: Position) {
+  require judge.is_finished() and judge.atlas.holds(at, position)
+  claim at < judge.verdicts.size and is_true_of(judge.verdicts[at], judge.atlas.level(), position)
+  claim if judge.atlas.is_complete() { judge.verdicts[at] != :unknown }
+
+  region_shares_a_fate(judge.atlas.level(), judge.atlas.homes.key_at(at), position)
+  if judge.verdicts[at] == :hopeless {
+    prove every route: AnyRoute {
+      not leads_to_exit(judge.atlas.level(), position, route.moves)
+    } by {
+      no_way_out(judge, at, position, route.moves)
+    }
+  }
+}
+
+// Once hope has spread, every move from a hopeless region leads to another one.
+proof fn no_way_out(judge: Judge, at: Size, from: Position, route: [Direction]) {
+  require judge.is_finished() and judge.atlas.holds(at, from) and judge.verdicts[at] == :hopeless
+  claim not leads_to_exit(judge.atlas.level(), from, route)
+  decreases route.size
+
+  level = judge.atlas.level()
+  stroll_is_a_walk(level, judge.atlas.homes.key_at(at), from)
+  if route.size > 0 and step(level, from, route[0]) is some(next) {
+    move_is_charted(judge.atlas, at, from, route[0])
+    prove every to: Size {
+      if judge.atlas.holds(to, next) and judge.verdicts[to] == :hopeless {
+        not leads_to_exit(level, next, route[1..])
+      }
+    } by {
+      no_way_out(judge, to, next, route[1..])
+    }
+  }
 }

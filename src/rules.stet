@@ -186,6 +186,18 @@ pub spec fn leads_to_dead_end(level: Level, from: Position, route: [Direction]) 
   replay(level, from, route) is some(end) and is_hopeless(level, end)
 }
 
+// This move turns an attainable position into a hopeless one.
+pub spec fn spoils(level: Level, from: Position, move: Direction) -> Bool {
+  not is_hopeless(level, from) and step(level, from, move) is some(to) and is_hopeless(level, to)
+}
+
+// The route is legal, and its last step is the one that spoils the level.
+pub spec fn ends_by_spoiling(level: Level, from: Position, route: [Direction]) -> Bool {
+  route.last() is some(last)
+    and replay(level, from, route[..route.size - 1]) is some(before)
+    and spoils(level, before, last)
+}
+
 pub spec fn is_shortest_to_exit(level: Level, from: Position, route: [Direction]) -> Bool {
   leads_to_exit(level, from, route) and every other: AnyRoute {
     if other.moves.size < route.size { not leads_to_exit(level, from, other.moves) }
