@@ -114,6 +114,7 @@ pub fn App.load(edit self, source: Str) {
   claim if old @source != source and @stage is :walking(walk) { walk.is_unjudged() }
   claim if old @source == source { identical(self, old self) }
   claim @stage.resumes((old @stage).bookmark())
+  claim @check_budget == old @check_budget and @is_list_open == old @is_list_open
 
   if @source == source { return }
   bookmark = @stage.bookmark()
@@ -130,6 +131,7 @@ pub fn App.load(edit self, source: Str) {
 // The file may hold anything by now, so the verdicts go.
 pub fn App.lose_file(edit self, problem: Str) {
   claim @stage is :no_level(_, _) and @stage.resumes((old @stage).bookmark())
+  claim @check_budget == old @check_budget and @is_list_open == old @is_list_open
 
   if @source is not none { @notice = none }
   @stage = :no_level(problem, @stage.bookmark())

@@ -64,7 +64,7 @@ spec fn is_spring(judge: Judge, passage: Passage) -> Bool {
 }
 
 pub fn Check.new(take level: Frozen<Level>, budget: Budget) -> Check {
-  claim result.level() == level.value and not result.is_finished()
+  claim result.level() == level.value and result.budget() == budget and not result.is_finished()
 
   Check { judge: Judge.new(level, budget) }
 }
@@ -76,15 +76,18 @@ pub fn Check.explored(self) -> Size { @judge.atlas.explored }
 pub fn Check.is_finished(self) -> Bool { @judge.is_finished() }
 
 // It finished within its budget.
-pub fn Check.is_complete(self) -> Bool {
-  claim if @is_finished() and not result { @explored() == @judge.atlas.budget }
+pub fn Check.is_complete(self) -> Bool { @is_finished() and @judge.atlas.is_complete() }
 
-  @is_finished() and @judge.atlas.is_complete()
+pub spec fn Check.budget(self) -> Budget { @judge.atlas.budget }
+
+// The whole budget is spent, and some region still leads to one that hasn't been explored.
+pub spec fn Check.has_run_out(self) -> Bool {
+  @is_finished() and @explored() == @budget() and not @judge.atlas.cut_short.is_empty()
 }
 
 // Looks at about `effort` doorways.
 pub fn Check.advance(edit self, effort: Size) {
-  claim @level() == (old self).level()
+  claim @level() == (old self).level() and @explored() <= @budget() == (old self).budget()
 
   if @is_finished() { return }
   @judge.advance(effort)

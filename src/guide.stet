@@ -1,7 +1,7 @@
 // Leads the designer along a route, one step at a time.
 import ./dead_ends { DeadEnd }
 import ./level { Direction, Level }
-import ./rules { AnyRoute, Position, leads_to_dead_end, leads_to_exit, step }
+import ./rules { AnyRoute, Position, ends_by_spoiling, leads_to_dead_end, leads_to_exit, step }
 import ./survey { Survey }
 
 pub type Goal = exit | dead_end
@@ -22,12 +22,15 @@ pub spec fn leads_to(goal: Goal, level: Level, from: Position, route: [Direction
 
 // What's true of the route, if there is one. `agrees_with` says when there may be none.
 pub spec fn Guide.holds_from(self, level: Level, from: Position) -> Bool {
-  if self is :leading(goal, route, is_shortest) {
-    leads_to(goal, level, from, route) and every other: AnyRoute {
-      if is_shortest and other.moves.size < route.size {
-        not leads_to(goal, level, from, other.moves)
+  match self {
+    :leading(goal, route, is_shortest) => leads_to(goal, level, from, route)
+      and every other: AnyRoute {
+        if is_shortest and other.moves.size < route.size {
+          not leads_to(goal, level, from, other.moves)
+        }
       }
-    }
+    :into_trap(route) => route.is_empty() or ends_by_spoiling(level, from, route)
+    :off | :planning(_) | :no_route(_) => true
   }
 }
 

@@ -1,6 +1,10 @@
 // Checks a level for a publishing script, with no terminal.
-import ./check { Check }
-import ./level { Level, map_line_numbers }
+import ./check { Check, Finding }
+import ./level { Direction, Level, map_line_numbers }
+import ./rules {
+  AnyRoute, Position, is_hopeless, is_reachable, leads_to_dead_end, spoils, start_is_reachable,
+  step, step_is_a_walk,
+}
 import ./survey { Budget }
 import ./wording
 
@@ -21,6 +25,45 @@ pub fn run(source: Str, budget: Budget) -> u8 {
 }
 
 fn exit_code(check: Check) -> u8 {
+  require check.is_finished()
+
+  // A script never publishes a level in which a player can get stuck.
+  claim if result == 0 {
+    every route: AnyRoute {
+      not leads_to_dead_end(check.level(), Position.start(check.level()), route.moves)
+    }
+  }
+
+  // Nor does it reject a level that has nothing wrong with it, unless the budget ran out.
+  claim result == 0
+    or (result == 4 and not check.is_complete())
+    or (result == 3
+      and (is_hopeless(check.level(), Position.start(check.level()))
+        or any finding: Finding { finding.is_real(check.level()) }))
+
   if check.start_verdict() == :hopeless or not check.findings.is_empty() { return 3 }
-  if check.is_complete() { 0 } else { 4 }
+  if not check.is_complete() { return 4 }
+
+  proof start_is_reachable(check.level())
+  prove every route: AnyRoute {
+    not leads_to_dead_end(check.level(), Position.start(check.level()), route.moves)
+  } by {
+    only_a_trap_spoils(check.level(), Position.start(check.level()), route.moves)
+  }
+
+  0
+}
+
+proof fn only_a_trap_spoils(level: Level, from: Position, route: [Direction]) {
+  require every finding: Finding { not finding.is_real(level) }
+  require is_reachable(level, from) and not is_hopeless(level, from)
+  claim not leads_to_dead_end(level, from, route)
+  decreases route.size
+
+  if route.size > 0 and step(level, from, route[0]) is some(next) {
+    prove not Finding.trap(next.spot, route[0]).is_real(level)
+    prove not spoils(level, from, route[0])
+    step_is_a_walk(level, from, route[0])
+    only_a_trap_spoils(level, next, route[1..])
+  }
 }

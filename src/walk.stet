@@ -4,7 +4,10 @@ import ./check { Check }
 import ./dead_ends { DeadEnd, find_dead_end }
 import ./guide { Goal, Guide, guide_keeps_up, plan }
 import ./level { Direction, Level }
-import ./rules { Position, hopeless_stays_hopeless, is_hopeless, step }
+import ./rules {
+  Position, hopeless_stays_hopeless, is_hopeless, is_reachable, start_is_reachable, step,
+  step_is_a_walk,
+}
 import ./survey { Budget, Survey, Verdict, is_beyond_budget, is_true_of }
 
 // The verdict is none until the position has been judged, which a fast walker may not wait for.
@@ -51,6 +54,11 @@ pub type Walk {
       and @trail[probe.at].verdict is none
       and not probe.survey.is_finished()
   }
+  claim every visit in @trail { is_reachable(@level.value, visit.position) }
+  claim if @check is some(check) { check.level() == @level.value }
+  claim if @check is some(check) and check.is_complete() {
+    every visit in @trail { visit.verdict is some(:attainable | :hopeless) }
+  }
 
 // Once a position is known to be hopeless, no later one is in doubt.
 spec fn stays_spoiled(trail: [Visit]) -> Bool {
@@ -80,6 +88,7 @@ pub fn Walk.new(take level: Level, budget: Budget) -> Walk {
   claim result.moves.is_empty() and result.is_unjudged()
 
   start = Position.start(level)
+  proof start_is_reachable(level)
   frozen = Frozen.of(level)
   Walk {
     level: frozen,
@@ -108,7 +117,16 @@ pub fn Walk.go(edit self, move: Direction) -> ignorable Bool {
     result and @guide == :leading(goal, route[1..], is_shortest)
   }
 
+  claim if old @guide is :into_trap(route) {
+    if route.first() == move {
+      result and @guide == :into_trap(route[1..])
+    } else {
+      not result or @guide == :off
+    }
+  }
+
   position = step(@level.value, @position(), move) else return false
+  proof step_is_a_walk(@level.value, @position(), move)
   proof hopeless_stays_hopeless(@level.value, @position(), move)
   proof guide_keeps_up(@guide, @level.value, @position(), move)
   verdict: Verdict? = if @lamp() == :hopeless { :hopeless } else { @checked_verdict(position) }
@@ -169,6 +187,15 @@ pub fn Walk.lead_to(edit self, goal: Goal) {
 
 // Goes back to the start and offers a route into the finding with this number, if that's a trap.
 pub fn Walk.lead_into_trap(edit self, number: Size) -> Bool {
+  claim @level == old @level
+  claim result == (old @check is some(check) and check.findings.get(number) is some(:trap(_, _)))
+  claim if result {
+    @moves.is_empty()
+      and @guide is :into_trap(route)
+      and old @check is some(check)
+      and check.route_into(number) == route
+  }
+
   route = (@check else return false).route_into(number) else return false
   @go_back_to(0)
   @guide = :into_trap(route)
@@ -181,6 +208,8 @@ pub fn Walk.has_finished_check(self) -> Bool { @check is some(check) and check.i
 
 // Does a little more of the check, and starts it with this budget if there's none.
 pub fn Walk.advance_check(edit self, budget: Budget, effort: Size) {
+  claim @level == old @level and @moves == old @moves and @survey.budget == old @survey.budget
+
   if @has_finished_check() { return }
 
   var check = @check.take() else Check.new(@level, budget)
@@ -191,9 +220,30 @@ pub fn Walk.advance_check(edit self, budget: Budget, effort: Size) {
 
 fn Walk.settle_by(edit self, check: Check) {
   require check.is_complete()
+  proved require check.level() == @level.value
+  claim every visit in @trail { visit.verdict is some(:attainable | :hopeless) }
+
+  prove every later in 0..@trail.size {
+    every earlier in 0..later {
+      if is_hopeless(@level.value, @trail[earlier].position) {
+        is_hopeless(@level.value, @trail[later].position)
+      }
+    }
+  } by {
+    no_step_restores_hope(self, earlier, later)
+  }
 
   @probe = none
-  for edit visit in @trail { visit.verdict = check.verdict_on(visit.position) }
+  for at in 0..@trail.size {
+    invariant @trail.size == old @trail.size
+    invariant every index, visit in @trail { visit.position == (old @trail)[index].position }
+    invariant every visit in @trail[..at] {
+      visit.verdict is some(:attainable | :hopeless)
+        and is_true_of(visit.verdict, @level.value, visit.position)
+    }
+
+    @trail[at].verdict = check.verdict_on(@trail[at].position)
+  }
 
   // The lamp may now know more than the survey that has just finished.
   if @trail[@moves.size].verdict == :hopeless and @dead_end is not none {
@@ -228,6 +278,10 @@ pub fn Walk.blame(self) -> Blame? {
 
   claim if result is some(:step_or_earlier(number)) {
     is_beyond_budget(@level.value, @trail[number - 1].position, @survey.budget)
+  }
+
+  claim if @check is some(check) and check.is_complete() {
+    result is none | some(:from_the_start | :step(_))
   }
 
   first = try @first_hopeless()

@@ -156,6 +156,9 @@ pub fn start_verdict(check: Check) -> Text {
 }
 
 pub fn progress(check: Check) -> Text {
+  claim (result == "Complete.") == check.is_complete()
+  claim if result.starts_with("The budget ran out") { check.has_run_out() }
+
   if check.is_complete() { return "Complete." }
   if check.is_finished() { return "The budget ran out, so there may be more." }
   "Checking… {check.explored().with_commas()} explored"
