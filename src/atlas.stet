@@ -292,9 +292,7 @@ pub proof fn regions_are_reachable(atlas: Atlas, at: Size, position: Position) {
   level = atlas.level()
   start = Position.start(level)
   home = atlas.homes.key_at(at)
-  if at == 0 {
-    stroll_is_a_walk(level, start, home)
-  } else {
+  if at > 0 {
     passage = atlas.entrances[at][0]
     can_stay(level, atlas.homes.key_at(passage.from))
     regions_are_reachable(atlas, passage.from, atlas.homes.key_at(passage.from))
@@ -303,7 +301,6 @@ pub proof fn regions_are_reachable(atlas: Atlas, at: Size, position: Position) {
   }
 
   stroll_is_a_walk(level, home, position)
-  walks_join(level, start, home, position)
 }
 
 pub spec fn Atlas.has_passage(self, from: Size, spot: Spot, move: Direction, to: Size) -> Bool {

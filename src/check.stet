@@ -308,10 +308,5 @@ proof fn reached_means_reachable(atlas: Atlas, spot: Spot) {
     }
   } by {
     complete_atlas_misses_nothing(atlas, position)
-    prove every at: Size {
-      if atlas.holds(at, position) { covers(atlas.plan, atlas.homes.key_at(at), spot) }
-    } by {
-      stroll_is_a_walk(atlas.level(), atlas.homes.key_at(at), position)
-    }
   }
 }

@@ -80,7 +80,6 @@ pub fn FloorPlan.new(take level: Frozen<Level>) -> FloorPlan {
   doorways = find_doorways(spots, room_numbers)
   var doorways_from = List.filled(anchors.size, List<Size>())
   for number, doorway in doorways {
-    invariant doorways_from.size == anchors.size
     invariant is_index_of(doorways_from, doorways[..number], room_numbers)
 
     doorways_from[room_numbers[doorway.from]].push(number)
@@ -98,22 +97,14 @@ fn fill_room(level: Level, edit room_numbers: Map<Spot, Size>, anchor: Spot, roo
   if level.tile(anchor) != :floor { return }
 
   var pending: List<Spot> = [anchor]
-  prove every position: Position {
-    share_region(level, position.at(anchor), position.at(anchor))
-  } by {
-    can_stay(level, position.at(anchor))
-  }
-
   while not pending.is_empty() {
     invariant room_numbers.get(anchor) == room
-    invariant only_adds_to_room(level, old room_numbers, room_numbers, anchor, room)
     invariant every waiting in pending { is_same_floor(level, waiting, anchor) }
 
     spot = pending.remove(pending.size - 1)
     for move in Direction.all {
       invariant room_numbers.get(anchor) == room
       invariant only_adds_to_room(level, old room_numbers, room_numbers, anchor, room)
-      invariant every waiting in pending { is_same_floor(level, waiting, anchor) }
 
       next = spot.neighbor(move) else continue
       if level.tile(next) == :floor and not room_numbers.has(next) {

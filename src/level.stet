@@ -302,10 +302,6 @@ pub fn Level.spots(self) -> List<Spot> {
 
   var spots = List<Spot>()
   for row, tiles in @rows {
-    invariant every spot: Spot {
-      spots.has(spot) == (spot.row < row and tile_at(@rows, spot) is not :wall | :outside)
-    }
-
     for column, tile in tiles {
       invariant every spot: Spot {
         spots.has(spot)

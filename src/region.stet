@@ -43,17 +43,9 @@ fn flood(plan: FloorPlan, position: Position, is_backward: Bool) -> Rooms {
   while done < numbers.size {
     invariant is_listed(numbers, has, plan.anchors.size) and numbers.first() == start
     invariant are_linked(plan, position, has, is_backward)
-    invariant every room in numbers[..done] {
-      every number in plan.doorways_from[room] {
-        is_flooded(plan, position, has, number, is_backward)
-      }
-    }
 
     from = numbers[done]
     for tried, number in plan.doorways_from[from] {
-      invariant done < numbers.size
-      invariant is_listed(numbers, has, plan.anchors.size) and numbers.first() == start
-      invariant are_linked(plan, position, has, is_backward)
       invariant every room in numbers[..done] {
         every other in plan.doorways_from[room] {
           is_flooded(plan, position, has, other, is_backward)
@@ -63,8 +55,6 @@ fn flood(plan: FloorPlan, position: Position, is_backward: Bool) -> Rooms {
       invariant every other in plan.doorways_from[from][..tried] {
         is_flooded(plan, position, has, other, is_backward)
       }
-
-      invariant numbers[done] == from
 
       doorway = plan.doorways[number]
       if has[doorway.to_room] { continue }
@@ -123,9 +113,7 @@ pub fn Region.around(plan: FloorPlan, take position: Position) -> Region {
   ahead = flood(plan, position, is_backward: false)
   behind = flood(plan, position, is_backward: true)
   var first = ahead.numbers[0]
-  proof can_stay(plan.level.value, position)
   for done, room in ahead.numbers {
-    invariant ahead.numbers.has(first) and behind.has[first]
     invariant every earlier in ahead.numbers[..done] {
       if behind.has[earlier] { first <= earlier }
     }
@@ -139,6 +127,7 @@ pub fn Region.around(plan: FloorPlan, take position: Position) -> Region {
     share_region(plan.level.value, home, home.at(spot))
       == share_region(plan.level.value, position, position.at(spot))
   } by {
+    // Each of the two regions is inside the other.
     regions_join(plan.level.value, position, home, position.at(spot))
     regions_join(plan.level.value, home, position, position.at(spot))
   }
@@ -239,6 +228,7 @@ proof fn whole_room_is_linked(plan: FloorPlan, position: Position, spot: Spot, i
       is_linked(plan, position, other, is_backward)
     }
   } by {
+    // A stroll to or from one tile of the room can be carried on across it.
     room_is_in_one_region(plan, position, spot, other)
     strolls_join(plan.level.value, position, position.at(spot), position.at(other))
     strolls_join(plan.level.value, position.at(other), position.at(spot), position)
@@ -333,9 +323,6 @@ pub proof fn home_is_unique(plan: FloorPlan, one: Position, other: Position) {
       and share_region(plan.level.value, one, other) {
     one == other
   }
-
-  stroll_is_a_walk(plan.level.value, one, other)
-  stroll_is_a_walk(plan.level.value, other, one)
 }
 
 // A move from inside a region either stays in it, or takes one of its ways out.
@@ -359,7 +346,6 @@ pub proof fn move_stays_or_leaves(
   if step(level, from, move) is some(to) {
     room_is_in_one_region(plan, home, from.spot, to.spot)
     rooms_have_a_doorway(plan, from.spot, move, to.spot)
-    regions_join(level, home, from, home.at(to.spot))
     regions_join(level, from, home, home.at(to.spot))
     stroll_is_a_walk(level, from, home.at(to.spot))
     prove if share_region(level, home, home.at(to.spot)) { to == home.at(to.spot) }

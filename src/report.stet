@@ -62,7 +62,6 @@ proof fn only_a_trap_spoils(level: Level, from: Position, route: [Direction]) {
 
   if route.size > 0 and step(level, from, route[0]) is some(next) {
     prove not Finding.trap(next.spot, route[0]).is_real(level)
-    prove not spoils(level, from, route[0])
     step_is_a_walk(level, from, route[0])
     only_a_trap_spoils(level, next, route[1..])
   }

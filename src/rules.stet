@@ -220,16 +220,10 @@ proof fn keys_follow_bits(level: Level, from: Position, to: Position) {
     prove is_on_map(level.rows, entered)
     prove every other in level.keys {
       if other.id == item.id { entered == :key(other) }
-    } by {
-      prove level.keys.count_of(other) > 0
-      prove is_on_map(level.rows, :key(other))
     }
 
     prove every other in level.doors {
       if other.id == item.id { entered == :door(other) }
-    } by {
-      prove level.doors.count_of(other) > 0
-      prove is_on_map(level.rows, :door(other))
     }
 
     // The item is listed once, as a key or as a door.
@@ -305,7 +299,6 @@ pub proof fn replay_of_two(level: Level, from: Position, first: [Direction], sec
 
   if first.size > 0 and step(level, from, first[0]) is some(next) {
     replay_of_two(level, next, first[1..], second)
-    prove (first + second)[1..] == first[1..] + second
   }
 }
 
@@ -322,15 +315,10 @@ pub proof fn walks_join(level: Level, from: Position, middle: Position, to: Posi
     }
   } by {
     replay_of_two(level, from, first.moves, second.moves)
-    prove replay(level, from, AnyRoute { moves: first.moves + second.moves }.moves) == to
   }
 }
 
-pub proof fn start_is_reachable(level: Level) {
-  claim is_reachable(level, Position.start(level))
-
-  prove replay(level, Position.start(level), AnyRoute { moves: [] }.moves) == Position.start(level)
-}
+pub proof fn start_is_reachable(level: Level) { claim is_reachable(level, Position.start(level)) }
 
 pub proof fn step_is_a_walk(level: Level, from: Position, move: Direction) {
   claim if step(level, from, move) is some(to) {

@@ -96,8 +96,6 @@ spec fn are_ways_back(
 
 pub proof fn can_stay(level: Level, position: Position) {
   claim can_stroll(level, position, position)
-
-  prove stroll(level, position, AnyRoute { moves: [] }.moves) == position
 }
 
 pub proof fn can_take_a_step(level: Level, from: Position, move: Direction) {
@@ -115,7 +113,6 @@ proof fn stroll_of_two(level: Level, from: Position, first: [Direction], second:
 
   if first.size > 0 and stroll_step(level, from, first[0]) is some(next) {
     stroll_of_two(level, next, first[1..], second)
-    prove (first + second)[1..] == first[1..] + second
   }
 }
 
@@ -132,7 +129,6 @@ pub proof fn strolls_join(level: Level, from: Position, middle: Position, to: Po
     }
   } by {
     stroll_of_two(level, from, first.moves, second.moves)
-    prove stroll(level, from, AnyRoute { moves: first.moves + second.moves }.moves) == to
   }
 }
 
@@ -141,8 +137,8 @@ pub proof fn regions_join(level: Level, one: Position, middle: Position, other: 
     share_region(level, one, other)
   }
 
-  strolls_join(level, one, middle, other)
-  strolls_join(level, other, middle, one)
+  strolls_join(level, one, middle, other)  // there
+  strolls_join(level, other, middle, one)  // and back
 }
 
 // A stroll that goes anywhere ends on a tile that's open.
@@ -176,6 +172,7 @@ pub proof fn stroll_is_a_walk(level: Level, from: Position, to: Position) {
 pub proof fn region_shares_a_fate(level: Level, one: Position, other: Position) {
   claim if share_region(level, one, other) { is_hopeless(level, one) == is_hopeless(level, other) }
 
+  // Each can be reached from the other, so a way out of either will do for both.
   stroll_is_a_walk(level, one, other)
   stroll_is_a_walk(level, other, one)
   hope_flows_back(level, one, other)

@@ -146,7 +146,7 @@ fn Walk.checked_verdict(self, position: Position) -> Verdict? {
 // Takes back all but the first `steps` moves.
 pub fn Walk.go_back_to(edit self, steps: Size) {
   require steps <= @moves.size
-  claim @moves == (old @moves)[..steps]
+  claim @moves == (old @moves)[..steps] and @position() == (old @trail)[steps].position
 
   @survey_from(steps, @survey.budget)
 }
@@ -235,7 +235,6 @@ fn Walk.settle_by(edit self, check: Check) {
 
   @probe = none
   for at in 0..@trail.size {
-    invariant @trail.size == old @trail.size
     invariant every index, visit in @trail { visit.position == (old @trail)[index].position }
     invariant every visit in @trail[..at] {
       visit.verdict is some(:attainable | :hopeless)
