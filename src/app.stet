@@ -216,7 +216,9 @@ pub fn App.close_list(edit self) {
 }
 
 pub fn App.select(edit self, number: Size) {
-  if number < @findings().size { @selected = number }
+  if number == @selected or number >= @findings().size { return }
+  @selected = number
+  @notice = none
 }
 
 pub fn App.lead_into_selected(edit self) {

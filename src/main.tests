@@ -84,6 +84,14 @@ test "the check has a budget of its own, which has to be positive" {
   expect main() == code
 }
 
+test "the check's budget applies on the screen too" {
+  run_as_written()
+  Env.arguments = ["level.txt", "--check-budget", "1"]
+  Stdin.after(1s, "c")
+  Stdin.after(2s, "q")
+  expect main() == 0 and last_screen().contains(each("Check budget 1 ", "there may be more."))
+}
+
 test "--check prints only a message if the level is unreadable or has a mistake" {
   Fs.files["wrong.txt"] = copy "; a comment\n@?*\n".bytes
   (name, message) =

@@ -413,6 +413,18 @@ test "Enter does nothing without a trap" {
   expect screen.press("lc\r").contains(each("Complete.", "Exit      1 step"))
 }
 
+test "what Enter said of one finding goes when another is selected" {
+  var screen = Screen.new("b#*@>.")
+  expect screen.press("c{down}\r").contains("No walk reaches it")
+  expect not screen.press(up).contains("No walk reaches it")
+}
+
+test "the list has its keys again after the editor or the help" {
+  var screen = Screen.new(three_traps)
+  screen.press("c{each("e", "?")}\x1b")
+  expect screen.press(down).contains("▸ Trap: line 2, column 5, left")
+}
+
 test "an incomplete check offers the routes that it has" {
   var screen = Screen.new(".<@aaaaaaaa\n##*", check_budget: 8)
   expect screen.press("c").contains("so there may be more.")
