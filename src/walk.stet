@@ -147,6 +147,7 @@ fn Walk.checked_verdict(self, position: Position) -> Verdict? {
 pub fn Walk.go_back_to(edit self, steps: Size) {
   require steps <= @moves.size
   claim @moves == (old @moves)[..steps] and @position() == (old @trail)[steps].position
+  claim @level == old @level and @survey.budget == old @survey.budget
 
   @survey_from(steps, @survey.budget)
 }
