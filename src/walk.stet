@@ -148,6 +148,7 @@ pub fn Walk.go_back_to(edit self, steps: Size) {
   require steps <= @moves.size
   claim @moves == (old @moves)[..steps] and @position() == (old @trail)[steps].position
   claim @level == old @level and @survey.budget == old @survey.budget
+  claim (@lamp() == :hopeless) == ((old @trail)[steps].verdict == :hopeless)
 
   @survey_from(steps, @survey.budget)
 }
