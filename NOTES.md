@@ -3,8 +3,7 @@
 ## Open questions about the spec
 The program follows these readings until the owner says otherwise.
 
-- **Does an incomplete check tell the lamp anything?** No, though it may know that the start is attainable. It could settle the positions that it's certain of.
-- **Can she walk while the check's list is open?** Yes. The list takes only up and down (with `k` and `j`), Enter, Esc, `+` and `-`, and the other keys work as usual.
+- **After a complete check, may `x` and "Exit" still wait for the walking search?** Yes, since their answers have to be as before wherever that search finds an exit. With a budget in the millions, the wait is seconds. They could show the check's route at once, and replace it if a shorter one turns up.
 
 ## Rules that must always hold
 1. The lamp says hopeless only if no sequence of moves reaches the exit from there.
@@ -21,6 +20,7 @@ The program follows these readings until the owner says otherwise.
 12. Every trap that's listed is real: its route replays legally, key for key, and its last step is the one that spoils the level.
 13. A complete check misses no trap and nothing unreached, and nothing that it calls unreached can be entered. An incomplete one calls nothing unreached.
 14. What the check tells the lamp is true. After a complete check, no step is unknown, and a rewind blames its step outright.
+15. After a complete check, if the lamp says attainable, `x` finds a route to an exit and "Exit" gives its distance, whatever the walking budget.
 
 ## Other rules that a user would notice
 - A position is where the player stands, together with the state of the keys, doors and switches. A dead end is any position from which the exit can't be reached, even if there's still room to walk.
@@ -42,5 +42,10 @@ The program follows these readings until the owner says otherwise.
 - A draft that's unsaved at Ctrl-C or a signal is printed. It doesn't survive closing the terminal.
 - The check's budget counts regions, nearest first. A region is all that she can walk between both ways without changing a key, door or switch.
 - The check's findings appear when it ends. Their marks stay on the map after the list is closed, even if the budget ran out.
+- An incomplete check tells the lamp nothing, and offers no route to the exit.
+- She can walk while the check's list is open. The list takes only up and down (with `k` and `j`), Enter, Esc, `+` and `-`.
+- The check's route to the exit is used only where the walking budget runs out first. It's never called the shortest, and "Exit" gives its length as "within" so many steps.
+- If `x` is still saying that the budget ran out when a check completes, the route takes that message's place.
+- A route that she's following stays as it is, even once "Exit" knows of a shorter one. Pressing `x` again offers that one.
 - A check that Esc stopped begins again at the next `c`.
 - A list that's open when the level breaks or goes missing comes back when it's mended.
