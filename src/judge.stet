@@ -6,15 +6,21 @@ import ./level { Direction, Level }
 import ./rules {
   AnyRoute, Position, hope_flows_back, is_at_exit, is_hopeless, is_reachable, leads_to_exit, step,
 }
-import ./stroll { region_shares_a_fate, stroll_is_a_walk }
+import ./stroll { region_shares_a_fate, stroll_is_a_walk, stroll_to }
 import ./survey { Budget, Verdict, is_true_of }
+
+// The doorway to take out of a region, and the region that it leads to, which is nearer an exit.
+data Signpost { doorway: u32, to: u32 }
 
 pub type Judge {
   pub readonly atlas: Atlas,
   // There are none until the atlas is finished, and they mean nothing until the judge is.
   pub readonly verdicts: List<Verdict> = [],
-  // The regions whose hope is still to be passed back through their entrances.
-  pending: List<Size> = [],
+  // Each region's points to where its hope came from, so an exit has none.
+  signposts: List<Signpost?> = [],
+  // The regions whose hope is still to be passed back through their entrances. They're taken in
+  // order, so that the signposts lead through as few regions as they can.
+  pending: Deque<Size> = Deque(),
 }
   claim @verdicts.is_empty() or (@atlas.is_finished() and is_well_founded(@atlas, @verdicts))
   claim every at in @pending { at < @verdicts.size }
@@ -51,7 +57,10 @@ pub fn Judge.advance(edit self, effort: Size) {
     @atlas.advance(effort)
     if not @atlas.is_finished() { return }
     @verdicts = List.filled_by(@atlas.homes.size, at => own_verdict(@atlas, at))
-    @pending = List.filled_by(@verdicts.size, at => at)
+    @signposts = List.filled(@verdicts.size, none)
+    for at, verdict in @verdicts {
+      if verdict != :hopeless { @pending.push_back(at) }
+    }
   }
 
   var spent = 0
@@ -62,7 +71,7 @@ pub fn Judge.advance(edit self, effort: Size) {
 fn Judge.spread_next(edit self) -> Int {
   require not @pending.is_empty()
 
-  to = @pending.remove(@pending.size - 1)
+  to = @pending.pop_front() else panic("a region is pending")
   verdict = @verdicts[to]
   for done, passage in @atlas.entrances[to] {
     invariant is_well_founded(@atlas, @verdicts) and @verdicts[to] == verdict
@@ -83,7 +92,8 @@ fn Judge.spread_next(edit self) -> Int {
         @atlas.homes.key_at(to),
       )
       @verdicts[passage.from] = verdict
-      @pending.push(passage.from)
+      @signposts[passage.from] = Signpost { doorway: passage.doorway, to: u32(to) }
+      @pending.push_back(passage.from)
     }
   }
 
@@ -106,6 +116,25 @@ pub fn Judge.verdict_on(self, position: Position) -> Verdict {
   at = @atlas.locate(position) else return :unknown
   proof verdict_is_true(self, at, position)
   @verdicts[at]
+}
+
+// Follows the signposts, and crosses each region by a shortest stroll. The whole route may not be
+// the shortest. Returns none unless the position is attainable.
+pub fn Judge.route_to_exit(self, from: Position) -> List<Direction>? {
+  require @is_finished()
+
+  var at = try @atlas.locate(from)
+  if @verdicts[at] != :attainable { return none }
+
+  var route = List<Direction>(), spot = from.spot
+  while @signposts[at] is some(signpost) {
+    doorway = @atlas.plan.doorways[signpost.doorway]
+    route.append(stroll_to(@atlas.level(), @atlas.homes.key_at(at).at(spot), doorway.from))
+    route.push(doorway.move)
+    (at, spot) = (signpost.to, doorway.to)
+  }
+
+  route
 }
 
 pub proof fn verdict_is_true(judge: Judge, at: Size, position: Position) {

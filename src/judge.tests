@@ -1,4 +1,5 @@
 import random
+import ./helpers { moves }
 import ./level { Direction }
 import ./model { Game, random_level }
 import ./rules { step }
@@ -19,7 +20,23 @@ test "it's attainable as soon as the budget covers an exit" {
   expect finished_judge("*a@aaa", budget: 6).verdicts[0] == :attainable
 }
 
-test "the verdicts along a walk agree with the plain model" (seed: u64) {
+fn route_from_start(text: Str) -> List<Direction>? {
+  judge = finished_judge(text)
+  judge.route_to_exit(Position.start(judge.atlas.level()))
+}
+
+test "the route to the exit fetches the keys that it needs, and no others" {
+  expect route_from_start("*A@aaa") == moves("><<<")
+  expect route_from_start("bb@..*") == moves(">>>")
+}
+
+test "the route doesn't go around in circles where a switch can be flipped back" {
+  expect route_from_start("@1.(*") == moves(">>" + "<>>>")
+}
+
+test "a hopeless position has no route to the exit" { expect route_from_start("@aAA*") is none }
+
+test "the verdicts and the routes along a walk agree with the plain model" (seed: u64) {
   text = random_level(seed)
   judge = finished_judge(text, each(1, 5, 20, 10_000))
   level = judge.atlas.level()
@@ -30,6 +47,10 @@ test "the verdicts along a walk agree with the plain model" (seed: u64) {
       :hopeless => expect game.distance_to_exit() is none
       :unknown => expect not judge.atlas.is_complete()
     }
+
+    route = judge.route_to_exit(position)
+    expect (route is not none) == (judge.verdict_on(position) == :attainable)
+    if route is some(found) { expect game.after_route(found)?.is_won() == true }
 
     move = rng.choice(Direction.all.filter(way => game.after(way) is not none)) else break
     game = game.after(move) else panic("the move is legal")
