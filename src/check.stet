@@ -194,6 +194,13 @@ pub fn Check.start_verdict(self) -> Verdict {
   @judge.verdicts[0]
 }
 
+// It may not be the shortest.
+pub fn Check.route_to_exit(self, from: Position) -> List<Direction>? {
+  require @is_finished()
+
+  @judge.route_to_exit(from)
+}
+
 // A route from the start into the finding that has this number, or none unless that's a trap.
 pub fn Check.route_into(self, number: Size) -> List<Direction>? {
   claim (result is not none) == (@findings.get(number) is some(:trap(_, _)))

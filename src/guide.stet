@@ -51,7 +51,12 @@ pub spec fn Guide.goal(self) -> Goal? {
 }
 
 // Picks a route from what's known so far, or keeps planning if it's too early.
-pub fn plan(goal: Goal, survey: Survey, dead_end: DeadEnd?) -> Guide {
+pub fn plan(
+  goal: Goal,
+  survey: Survey,
+  dead_end: DeadEnd?,
+  checked_route: List<Direction>?,
+) -> Guide {
   proved require if dead_end is some(found) {
     found.holds_from(survey.graph.level.value, survey.graph.origin())
   }
@@ -62,6 +67,7 @@ pub fn plan(goal: Goal, survey: Survey, dead_end: DeadEnd?) -> Guide {
   match goal {
     :exit => match survey.route_to_exit() {
       some(route) => :leading(goal, route, true)
+      none if checked_route is some(route) => :leading(goal, route, false)
       none => if survey.is_finished() { :no_route(goal) } else { :planning(goal) }
     }
     :dead_end => match dead_end {

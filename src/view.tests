@@ -445,6 +445,92 @@ test "selecting a finding brings it into view, until the list is closed" {
   expect screen.press("\x1b").contains("b?██**@")
 }
 
+// The check is complete and its list is closed.
+fn checked_screen(source: Str, budget: Budget = 1) -> Screen {
+  var screen = Screen.new(source, budget, check_budget: 10_000)
+  screen.press("c")
+  screen.wait()
+  screen.press("\x1b")
+  screen
+}
+
+fn offered_route(frame: Str) -> Text { frame.lines()[21].trim() }
+
+test "after a complete check, x offers a route past the walking budget, and Space follows it" {
+  var screen = checked_screen("@....*")
+  text = screen.press("x")
+  expect offered_route(text) == "→×5" and text.contains("@ → → → → *◆")
+  expect text.contains("A route to the exit: 5 steps, maybe not the shortest.")
+  expect screen.press("     ").contains("You reached the exit in 5 steps.")
+}
+
+test "straying from the check's route plans a new one, and Esc dismisses it" {
+  var screen = checked_screen("@....*")
+  expect offered_route(screen.press("x  h")) == "→×4"
+  expect not screen.press("\x1b").contains("route")
+}
+
+test "the check's route takes the place of the message that the budget ran out" {
+  var screen = Screen.new("@....*", budget: 1)
+  expect screen.press("x").contains("The budget ran out before a route to the exit")
+  expect offered_route(screen.press("c")) == "→×5"
+  expect offered_route(screen.press(" \x1b")) == "→×4"
+}
+
+test "a check offers no route that she has stopped asking for" {
+  var screen = Screen.new("@....*", budget: 1)
+  expect not screen.press("x{each("l", "\x1b")}c").contains("route to")
+}
+
+test "a check that finds her hopeless tells x so" {
+  var screen = Screen.new("@...#*", budget: 1)
+  expect screen.press("xc").contains("No route reaches the exit.")
+}
+
+test "the check's route fetches a key, and the dead end stays beyond the budget" {
+  var screen = checked_screen("*A.@aA.")
+  expect offered_route(screen.press("x")) == "→ ←×4"
+  expect screen.press("d").contains(
+    each("The budget ran out before a route to a dead end", "Dead end  not found in budget")
+  )
+}
+
+test "the check has no route from a hopeless position, and has one after a rewind" {
+  var screen = checked_screen("*A.@aA.")
+  expect screen.press("ll").contains(each("HOPELESS", "Exit      out of reach"))
+  expect screen.press("x").contains("No route reaches the exit.")
+  expect offered_route(screen.press("rx")) == "←×4"
+}
+
+test "the check's route flips a switch, and goes through its gate" {
+  var screen = checked_screen("*)@1")
+  expect offered_route(screen.press("x")) == "→ ←×3"
+}
+
+test "an incomplete check offers no route to the exit, even if it has found one" {
+  (source, check_budget, start) =
+    each(("@a.A*", 1, "Exit: unknown"), ("*.@aaaa", 4, "Exit: attainable"))
+  var screen = Screen.new(source, budget: 1, check_budget: check_budget)
+  expect screen.press("c").contains(each(start, "so there may be more."))
+  expect screen.press("\x1b").contains(each("UNKNOWN", "Exit      not found in budget"))
+  expect screen.press("{each("", "l")}x").contains("The budget ran out before a route to the exit")
+}
+
+test "a walking budget that finds the exit still gives the shortest route" {
+  var screen = checked_screen("@a.*\n...")
+  expect offered_route(screen.press("x")) == "↓ →×2 ↑ →"
+  expect screen.press("+++++x")
+    .contains(each("Shortest route to the exit: 3 steps.", "Exit      3 steps"))
+}
+
+test "an edit discards the check's route" {
+  var screen = checked_screen("@....*")
+  screen.press("x")
+  screen.app.load("@.....*")
+  expect screen.wait().contains("Exit      not found in budget")
+  expect screen.press("x").contains("The budget ran out before a route to the exit")
+}
+
 test "? shows the keys and the tiles" {
   var screen = Screen.new("@*")
   expect screen.press("?").contains(each("rewind to before it was spoiled", "switches, which flip"))

@@ -21,9 +21,11 @@ pub type Walk {
   pub readonly moves: List<Direction> = [],
   // The start, and then the position after each move.
   pub readonly trail: List<Visit>,
-  // These three are about the current position. The dead end is none until the survey has finished.
+  // These four are about the current position. The dead end is none until the survey has finished.
   pub readonly survey: Survey,
   pub readonly dead_end: DeadEnd? = none,
+  // A complete check's route to an exit, once the survey has run out without finding one.
+  pub readonly checked_route: List<Direction>? = none,
   pub readonly guide: Guide = :off,
   probe: Probe? = none,
   // The check of the whole level. Once it's complete, it gives every verdict on the trail.
@@ -133,6 +135,7 @@ pub fn Walk.go(edit self, move: Direction) -> ignorable Bool {
 
   @survey = Survey.new(@level, position, @survey.budget)
   @dead_end = none
+  @checked_route = none
   @guide = @guide.after(move)
   @trail.push(Visit { position, verdict })
   @moves.push(move)
@@ -177,6 +180,7 @@ fn Walk.survey_from(edit self, steps: Size, budget: Budget) {
   if @trail[steps].verdict == :unknown { @trail[steps].verdict = none }
   @survey = Survey.new(@level, @trail[steps].position, budget)
   @dead_end = none
+  @checked_route = none
   @guide = :off
   @probe = none
 }
@@ -184,7 +188,7 @@ fn Walk.survey_from(edit self, steps: Size, budget: Budget) {
 pub fn Walk.lead_to(edit self, goal: Goal) {
   claim @guide.goal() == goal
 
-  @guide = plan(goal, @survey, @dead_end)
+  @guide = plan(goal, @survey, @dead_end, @checked_route)
 }
 
 // Goes back to the start and offers a route into the finding with this number, if that's a trap.
@@ -247,10 +251,13 @@ fn Walk.settle_by(edit self, check: Check) {
   }
 
   // The lamp may now know more than the survey that has just finished.
-  if @trail[@moves.size].verdict == :hopeless and @dead_end is not none {
-    @dead_end = :nearest([])
-    if @guide == :no_route(:dead_end) { @guide = plan(:dead_end, @survey, @dead_end) }
+  if @trail[@moves.size].verdict == :hopeless and @dead_end is not none { @dead_end = :nearest([]) }
+
+  if @survey.verdict() == :unknown {
+    @checked_route = check.route_to_exit(@trail[@moves.size].position)
   }
+
+  if @guide is :no_route(goal) { @guide = plan(goal, @survey, @dead_end, @checked_route) }
 }
 
 pub fn Walk.discard_incomplete_check(edit self) {
@@ -359,7 +366,11 @@ fn Walk.explore_ahead(edit self, effort: Size) {
     @dead_end = if lamp == :hopeless { :nearest([]) } else { find_dead_end(@survey.graph) }
   }
 
-  if @guide is :planning(goal) { @guide = plan(goal, @survey, @dead_end) }
+  if @survey.verdict() == :unknown and @check is some(check) and check.is_complete() {
+    @checked_route = check.route_to_exit(@trail[@moves.size].position)
+  }
+
+  if @guide is :planning(goal) { @guide = plan(goal, @survey, @dead_end, @checked_route) }
 }
 
 fn Walk.explore_behind(edit self, effort: Size) {

@@ -107,12 +107,12 @@ test "a complete check settles every step, and the blame, whatever the walking b
   expect walk.lamp() == :hopeless and walk.blame() == :step(1)
 }
 
-test "the distances and the routes still use the walking budget" {
+test "the dead end still uses the walking budget, but the route to the exit doesn't" {
   var walk = hurried_walk("*....@....>.", "", budget: 3)
   walk.finish_check()
   walk.lead_to(:exit)
   expect walk.lamp() == :attainable and walk.survey.distance_to_exit() is none
-  expect walk.dead_end == :unknown and walk.guide == :no_route(:exit)
+  expect walk.dead_end == :unknown and walk.guide == :leading(:exit, moves("<<<<<"), false)
 }
 
 test "a position that the check finds hopeless is a dead end" {
@@ -153,4 +153,14 @@ test "every mark agrees with the plain model from the moment a check is complete
       expect visit.verdict == if winnable.has(game) { :attainable } else { :hopeless }
     }
   }
+}
+
+test "a route that's asked for waits for the survey, even if the check completes first" {
+  (budget, route, is_shortest) = each((3, "v>>^>", false), (100, ">>>", true))
+  var walk = Walk.new(Level.parse("@a.*\n..."), budget)
+  walk.lead_to(:exit)
+  walk.finish_check()
+  expect walk.guide == :planning(:exit)
+  walk.settle()
+  expect walk.guide == :leading(:exit, moves(route), is_shortest)
 }
