@@ -458,6 +458,7 @@ fn offered_route(frame: Str) -> Text { frame.lines()[21].trim() }
 
 test "after a complete check, x offers a route past the walking budget, and Space follows it" {
   var screen = checked_screen("@....*")
+  expect screen.render().contains("Exit      within 5 steps")
   text = screen.press("x")
   expect offered_route(text) == "→×5" and text.contains("@ → → → → *◆")
   expect text.contains("A route to the exit: 5 steps, maybe not the shortest.")
@@ -468,6 +469,7 @@ test "straying from the check's route plans a new one, and Esc dismisses it" {
   var screen = checked_screen("@....*")
   expect offered_route(screen.press("x  h")) == "→×4"
   expect not screen.press("\x1b").contains("route")
+  expect screen.render().contains("Exit      within 4 steps")
 }
 
 test "the check's route takes the place of the message that the budget ran out" {
@@ -529,6 +531,40 @@ test "an edit discards the check's route" {
   screen.app.load("@.....*")
   expect screen.wait().contains("Exit      not found in budget")
   expect screen.press("x").contains("The budget ran out before a route to the exit")
+}
+
+test "after a complete check, x and the exit's distance agree with the plain model" (seed: u64) {
+  var next = seed, rng = random.new(seed)
+  while Game.new(random_level(next)).distance_to_exit() is none { next = next +% 1 }
+
+  keys = "hjklhjklhjklu+-"
+  var playtest = Playtest { text: random_level(next), budget: 2 }
+  var screen = checked_screen(playtest.text, playtest.budget)
+  var unchecked = Screen.new(playtest.text, playtest.budget)
+  for _ in 0..12 {
+    key = keys[rng.below(keys.size)]
+    playtest.press(key)
+    before = unchecked.press("{Char(key)}x")
+    unasked = screen.press("\x1b{Char(key)}")
+    asked = screen.press("x")
+    if playtest.game().distance_to_exit() is none {
+      expect asked.contains("No route reaches the exit.")
+        and unasked.contains("Exit      out of reach")
+      continue
+    }
+
+    route = moves_in(offered_route(asked))
+    expect playtest.game().after_route(route)?.is_won() == true
+
+    if before.contains("Exit      not found in budget") {
+      expect unasked.contains("Exit      within {route.size} step")
+    } else {
+      expect offered_route(asked) == offered_route(before)
+      expect unasked.contains(
+        "Exit      {if route.is_empty() { "here" } else { "{route.size} step" }}"
+      )
+    }
+  }
 }
 
 test "? shows the keys and the tiles" {

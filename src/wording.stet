@@ -122,11 +122,13 @@ table goal_name(goal: Goal) -> Str {
 
 pub fn exit_distance(walk: Walk) -> Text {
   claim (walk.survey.distance_to_exit() is some(distance) and result == distance_away(distance))
+    or (walk.checked_route is some(route) and result == "within {steps(route.size)}")
     or (result == "out of reach" and is_hopeless(walk.level.value, walk.position()))
     or (result == "not found in budget" and walk.survey.has_run_out())
     or (result == "…" and walk.is_exploring())
 
   if walk.survey.distance_to_exit() is some(distance) { return distance_away(distance) }
+  if walk.checked_route is some(route) { return "within {steps(route.size)}" }
   if walk.lamp() == :hopeless { return "out of reach" }
   if walk.survey.is_finished() { "not found in budget" } else { "…" }
 }
