@@ -21,6 +21,30 @@ fn expect_shown(screen: tui.Pane, text: Str, is_shown: Bool = true) {
   if frame.contains(text) != is_shown { panic("it's wrong about {text} in {frame}") }
 }
 
+// Presses x, and returns the length of the route, which has to appear within a second.
+fn ask_for_the_way_out(terminal: net.Conn, edit screen: tui.Pane) -> Int {
+  asked_at = Clock.monotonic()
+  terminal.add("x".bytes)
+  wait_for(terminal, edit screen, "Space takes the next.")
+  delay = Clock.monotonic() - asked_at
+  if delay > 1s { panic("the route took {delay}") }
+  number_after(screen, "route to the exit: ")
+}
+
+fn number_after(screen: tui.Pane, text: Str) -> Int {
+  screen.frame(0).text().cut_text(text).1?.cut(' ').0.to_int() else panic("no number after {text}")
+}
+
+// She begins and ends at the start.
+fn follow_the_way_out(terminal: net.Conn, edit screen: tui.Pane) {
+  steps = ask_for_the_way_out(terminal, edit screen)
+  expect_shown(screen, "Exit      within {steps} steps")
+  terminal.add(" ".repeat(steps).bytes)
+  wait_for(terminal, edit screen, "You reached the exit in {steps} steps.")
+  terminal.add("0".bytes)
+  wait_for(terminal, edit screen, "Exit      within {steps} steps")
+}
+
 // The Keep is too large for the walking budget, so every verdict here comes from the check.
 fn follow_the_keeps_last_trap(terminal: net.Conn, edit screen: tui.Pane) {
   io.save("level.txt", keep)
@@ -34,7 +58,7 @@ fn follow_the_keeps_last_trap(terminal: net.Conn, edit screen: tui.Pane) {
   offer = "A route into the trap: "
   terminal.add("\r".bytes)
   wait_for(terminal, edit screen, "Space takes the next.")
-  steps = screen.frame(0).text().cut_text(offer).1?.cut(' ').0.to_int() else panic("no route")
+  steps = number_after(screen, offer)
   for left in reverse 1..steps {
     terminal.add(" ".bytes)
     wait_for(terminal, edit screen, "{offer}{left} step")
@@ -48,9 +72,13 @@ fn follow_the_keeps_last_trap(terminal: net.Conn, edit screen: tui.Pane) {
   wait_for(terminal, edit screen, "which spoiled it.")
   expect_shown(screen, "Rewound to just before step {steps} (")
   expect_shown(screen, "!")
+  _ = ask_for_the_way_out(terminal, edit screen)
 
   terminal.add("0".bytes)
   wait_for(terminal, edit screen, "@ · · · · · · ██")
+  wait_for(terminal, edit screen, "Exit      within ")
+  follow_the_way_out(terminal, edit screen)
+
   io.save("level.txt", keep.replace("twenty", "20"))
   wait_for(terminal, edit screen, "The budget ran out before an exit was found.")
   expect_shown(screen, "UNKNOWN")
