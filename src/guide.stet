@@ -67,8 +67,9 @@ pub fn plan(
   match goal {
     :exit => match survey.route_to_exit() {
       some(route) => :leading(goal, route, true)
+      none if not survey.is_finished() => :planning(goal)
       none if checked_route is some(route) => :leading(goal, route, false)
-      none => if survey.is_finished() { :no_route(goal) } else { :planning(goal) }
+      none => :no_route(goal)
     }
     :dead_end => match dead_end {
       some(:nearest(route)) => :leading(goal, route, true)

@@ -462,7 +462,11 @@ test "after a complete check, x offers a route past the walking budget, and Spac
   text = screen.press("x")
   expect offered_route(text) == "→×5" and text.contains("@ → → → → *◆")
   expect text.contains("A route to the exit: 5 steps, maybe not the shortest.")
-  expect screen.press("     ").contains("You reached the exit in 5 steps.")
+  for left in reverse 1..5 {
+    expect screen.press(" ").contains("Exit      within {left} step")
+  }
+
+  expect screen.press(" ").contains(each("You reached the exit in 5 steps.", "Exit      here"))
 }
 
 test "straying from the check's route plans a new one, and Esc dismisses it" {
@@ -523,6 +527,13 @@ test "a walking budget that finds the exit still gives the shortest route" {
   expect offered_route(screen.press("x")) == "↓ →×2 ↑ →"
   expect screen.press("+++++x")
     .contains(each("Shortest route to the exit: 3 steps.", "Exit      3 steps"))
+}
+
+test "the check's route stays as she follows it, until x asks for the shorter one that's in reach" {
+  var screen = checked_screen("@....a.*\n####...", budget: 15)
+  expect offered_route(screen.press("x")) == "→×4 ↓ →×2 ↑ →"
+  expect screen.press("    ").contains(each("A route to the exit: 5 steps", "Exit      3 steps"))
+  expect screen.press("x").contains("Shortest route to the exit: 3 steps.")
 }
 
 test "an edit discards the check's route" {

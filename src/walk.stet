@@ -24,7 +24,8 @@ pub type Walk {
   // These four are about the current position. The dead end is none until the survey has finished.
   pub readonly survey: Survey,
   pub readonly dead_end: DeadEnd? = none,
-  // A complete check's route to an exit, once the survey has run out without finding one.
+  // A complete check's route to an exit, for when the survey runs out without finding one. It's
+  // slow to work out on a large map, so it's kept for as long as she follows it.
   pub readonly checked_route: List<Direction>? = none,
   pub readonly guide: Guide = :off,
   probe: Probe? = none,
@@ -135,7 +136,12 @@ pub fn Walk.go(edit self, move: Direction) -> ignorable Bool {
 
   @survey = Survey.new(@level, position, @survey.budget)
   @dead_end = none
-  @checked_route = none
+  @checked_route = if @checked_route is some(route) and route.first() == move {
+    copy route[1..]
+  } else {
+    none
+  }
+
   @guide = @guide.after(move)
   @trail.push(Visit { position, verdict })
   @moves.push(move)
@@ -366,7 +372,10 @@ fn Walk.explore_ahead(edit self, effort: Size) {
     @dead_end = if lamp == :hopeless { :nearest([]) } else { find_dead_end(@survey.graph) }
   }
 
-  if @survey.verdict() == :unknown and @check is some(check) and check.is_complete() {
+  if @survey.verdict() == :unknown
+      and @checked_route is none
+      and @check is some(check)
+      and check.is_complete() {
     @checked_route = check.route_to_exit(@trail[@moves.size].position)
   }
 

@@ -128,9 +128,10 @@ pub fn exit_distance(walk: Walk) -> Text {
     or (result == "…" and walk.is_exploring())
 
   if walk.survey.distance_to_exit() is some(distance) { return distance_away(distance) }
-  if walk.checked_route is some(route) { return "within {steps(route.size)}" }
   if walk.lamp() == :hopeless { return "out of reach" }
-  if walk.survey.is_finished() { "not found in budget" } else { "…" }
+  if not walk.survey.is_finished() { return "…" }
+  route = walk.checked_route else return "not found in budget"
+  "within {steps(route.size)}"
 }
 
 pub fn dead_end_distance(walk: Walk) -> Text {
