@@ -227,12 +227,7 @@ pub fn Atlas.route_to(self, last: Size, goal: Spot) -> List<Direction> {
     doorway = @plan.doorways[passage.doorway]
     before = @homes.key_at(passage.from).at(doorway.from)
     leg = stroll_to(@level(), @homes.key_at(at).at(doorway.to), end)
-    prove step(@level(), before, doorway.move) == @homes.key_at(at).at(doorway.to) by {
-      if step(@level(), before, doorway.move) is some(next) {
-        stroll_is_a_walk(@level(), @homes.key_at(at), next)
-      }
-    }
-
+    proof passage_arrives(@plan, @homes.key_at(passage.from), passage.doorway, @homes.key_at(at))
     proof replay_of_two(@level(), @homes.key_at(at).at(doorway.to), leg, route)
     proof replay_of_two(@level(), before, [doorway.move], leg + route)
     route = [doorway.move] + (leg + route)
@@ -266,6 +261,14 @@ proof fn one_room_one_region(plan: FloorPlan, home: Position, number: Size, othe
       regions_join(plan.level.value, next, first, other_home)
     }
   }
+}
+
+// She arrives with the keys, doors and switches as they are at `other_home`.
+pub proof fn passage_arrives(plan: FloorPlan, home: Position, number: Size, other_home: Position) {
+  require leads_into(plan, home, number, other_home)
+  claim pass(plan, home, number) == other_home.at(plan.doorways[number].to)
+
+  if pass(plan, home, number) is some(next) { stroll_is_a_walk(plan.level.value, other_home, next) }
 }
 
 pub proof fn passage_is_a_walk(atlas: Atlas, to: Size, passage: Passage) {

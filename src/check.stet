@@ -5,7 +5,10 @@ import ./atlas {
 }
 import ./judge { Judge, verdict_is_true }
 import ./level { Direction, Level, Spot }
-import ./rules { Position, ends_by_spoiling, is_reachable, replay, replay_of_two, spoils, step }
+import ./rules {
+  Position, ends_by_spoiling, is_hopeless, is_reachable, leads_to_exit, replay, replay_of_two,
+  spoils, step,
+}
 import ./stroll { stroll_is_a_walk }
 import ./survey { Budget, Verdict, is_true_of }
 
@@ -197,6 +200,10 @@ pub fn Check.start_verdict(self) -> Verdict {
 // It may not be the shortest.
 pub fn Check.route_to_exit(self, from: Position) -> List<Direction>? {
   require @is_finished()
+  claim if result is some(route) { leads_to_exit(@level(), from, route) }
+  claim if result is none and @is_complete() and is_reachable(@level(), from) {
+    is_hopeless(@level(), from)
+  }
 
   @judge.route_to_exit(from)
 }

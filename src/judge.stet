@@ -1,10 +1,14 @@
 // Gives a verdict on each region of an atlas, a little at a time. Hope spreads backward from the
 // exits and from the regions that were cut short, and those that it never reaches are hopeless.
-import ./atlas { Atlas, complete_atlas_misses_nothing, move_is_charted, passage_is_a_walk }
+import ./atlas {
+  Atlas, complete_atlas_misses_nothing, leads_into, move_is_charted, passage_arrives,
+  passage_is_a_walk,
+}
 import ./dead_ends { hope }
 import ./level { Direction, Level }
 import ./rules {
-  AnyRoute, Position, hope_flows_back, is_at_exit, is_hopeless, is_reachable, leads_to_exit, step,
+  AnyRoute, Position, hope_flows_back, is_at_exit, is_hopeless, is_reachable, leads_to_exit, replay,
+  replay_of_two, step,
 }
 import ./stroll { region_shares_a_fate, stroll_is_a_walk, stroll_to }
 import ./survey { Budget, Verdict, is_true_of }
@@ -12,12 +16,16 @@ import ./survey { Budget, Verdict, is_true_of }
 // The doorway to take out of a region, and the region that it leads to, which is nearer an exit.
 data Signpost { doorway: u32, to: u32 }
 
+spec data Depth { value: Int }
+
 pub type Judge {
   pub readonly atlas: Atlas,
   // There are none until the atlas is finished, and they mean nothing until the judge is.
   pub readonly verdicts: List<Verdict> = [],
   // Each region's points to where its hope came from, so an exit has none.
   signposts: List<Signpost?> = [],
+  // How many signposts lie between each attainable region and an exit.
+  depths: ProofOnly<List<Depth>> = proof_only([]),
   // The regions whose hope is still to be passed back through their entrances. They're taken in
   // order, so that the signposts lead through as few regions as they can.
   pending: Deque<Size> = Deque(),
@@ -25,6 +33,7 @@ pub type Judge {
   claim @verdicts.is_empty() or (@atlas.is_finished() and is_well_founded(@atlas, @verdicts))
   claim every at in @pending { at < @verdicts.size }
   claim every at in 0..@verdicts.size { @pending.has(at) or has_spread(@atlas, @verdicts, at) }
+  claim @verdicts.is_empty() or is_signposted(@atlas, @verdicts, @signposts, @depths)
 
 // No region has lost the hope that it began with, or gained any without a reason.
 spec fn is_well_founded(atlas: Atlas, verdicts: [Verdict]) -> Bool {
@@ -37,6 +46,31 @@ spec fn is_well_founded(atlas: Atlas, verdicts: [Verdict]) -> Bool {
 
 spec fn has_spread(atlas: Atlas, verdicts: [Verdict], to: Int) -> Bool {
   every passage in atlas.entrances[to] { hope(verdicts[passage.from]) >= hope(verdicts[to]) }
+}
+
+// From each attainable region, the signposts lead to an exit, and never around in a circle.
+spec fn is_signposted(
+  atlas: Atlas,
+  verdicts: [Verdict],
+  signposts: [Signpost?],
+  depths: [Depth],
+) -> Bool {
+  atlas.homes.size == verdicts.size == signposts.size == depths.size
+    and every at, verdict in verdicts {
+      if verdict == :attainable {
+        depths[at].value >= 0 and match signposts[at] {
+          none => is_at_exit(atlas.level(), atlas.homes.key_at(at))
+          some(signpost) => verdicts.get(signpost.to) == :attainable
+            and depths[signpost.to].value < depths[at].value
+            and leads_into(
+              atlas.plan,
+              atlas.homes.key_at(at),
+              signpost.doorway,
+              atlas.homes.key_at(signpost.to),
+            )
+        }
+      }
+    }
 }
 
 pub fn Judge.new(take level: Frozen<Level>, budget: Budget) -> Judge {
@@ -58,7 +92,11 @@ pub fn Judge.advance(edit self, effort: Size) {
     if not @atlas.is_finished() { return }
     @verdicts = List.filled_by(@atlas.homes.size, at => own_verdict(@atlas, at))
     @signposts = List.filled(@verdicts.size, none)
+    @depths = proof_only(@verdicts.map(_ => Depth { value: 0 }))
     for at, verdict in @verdicts {
+      invariant every waiting in @pending { waiting < @verdicts.size }
+      invariant every earlier in 0..at { @verdicts[earlier] == :hopeless or @pending.has(earlier) }
+
       if verdict != :hopeless { @pending.push_back(at) }
     }
   }
@@ -75,6 +113,7 @@ fn Judge.spread_next(edit self) -> Int {
   verdict = @verdicts[to]
   for done, passage in @atlas.entrances[to] {
     invariant is_well_founded(@atlas, @verdicts) and @verdicts[to] == verdict
+    invariant is_signposted(@atlas, @verdicts, @signposts, @depths)
     invariant every at in @pending { at < @verdicts.size }
     invariant every at in 0..@verdicts.size {
       at == to or @pending.has(at) or has_spread(@atlas, @verdicts, at)
@@ -93,6 +132,8 @@ fn Judge.spread_next(edit self) -> Int {
       )
       @verdicts[passage.from] = verdict
       @signposts[passage.from] = Signpost { doorway: passage.doorway, to: u32(to) }
+      @depths =
+        proof_only(@depths.with_item_at(passage.from, Depth { value: @depths[to].value + 1 }))
       @pending.push_back(passage.from)
     }
   }
@@ -122,18 +163,42 @@ pub fn Judge.verdict_on(self, position: Position) -> Verdict {
 // the shortest. Returns none unless the position is attainable.
 pub fn Judge.route_to_exit(self, from: Position) -> List<Direction>? {
   require @is_finished()
+  claim terminates
+  claim if result is some(route) { leads_to_exit(@atlas.level(), from, route) }
+  claim if result is none and @atlas.is_complete() and is_reachable(@atlas.level(), from) {
+    is_hopeless(@atlas.level(), from)
+  }
 
+  level = @atlas.level()
+  proof complete_atlas_misses_nothing(@atlas, from)
   var at = try @atlas.locate(from)
+  proof verdict_is_true(self, at, from)
   if @verdicts[at] != :attainable { return none }
 
   var route = List<Direction>(), spot = from.spot
+  proof stroll_is_a_walk(level, @atlas.homes.key_at(at), from)
   while @signposts[at] is some(signpost) {
+    invariant at < @verdicts.size and @verdicts[at] == :attainable
+    invariant @atlas.holds(at, @atlas.homes.key_at(at).at(spot))
+    invariant replay(level, from, route) == @atlas.homes.key_at(at).at(spot)
+    decreases @depths[at].value
+
     doorway = @atlas.plan.doorways[signpost.doorway]
-    route.append(stroll_to(@atlas.level(), @atlas.homes.key_at(at).at(spot), doorway.from))
+    leg = stroll_to(level, @atlas.homes.key_at(at).at(spot), doorway.from)
+    proof passage_arrives(
+      @atlas.plan,
+      @atlas.homes.key_at(at),
+      signpost.doorway,
+      @atlas.homes.key_at(signpost.to),
+    )
+    proof replay_of_two(level, from, route, leg)
+    proof replay_of_two(level, from, route + leg, [doorway.move])
+    route.append(leg)
     route.push(doorway.move)
     (at, spot) = (signpost.to, doorway.to)
   }
 
+  proof stroll_is_a_walk(level, @atlas.homes.key_at(at), @atlas.homes.key_at(at).at(spot))
   route
 }
 

@@ -43,6 +43,7 @@ fn flood(plan: FloorPlan, position: Position, is_backward: Bool) -> Rooms {
   while done < numbers.size {
     invariant is_listed(numbers, has, plan.anchors.size) and numbers.first() == start
     invariant are_linked(plan, position, has, is_backward)
+    decreases Size.largest() - done
 
     from = numbers[done]
     for tried, number in plan.doorways_from[from] {

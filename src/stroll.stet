@@ -48,12 +48,14 @@ pub spec fn share_region(level: Level, one: Position, other: Position) -> Bool {
 
 // A shortest stroll to `goal`, which has to be in her region.
 pub fn stroll_to(level: Level, from: Position, goal: Spot) -> List<Direction> {
+  claim terminates
   claim replay(level, from, result) == from.at(goal)
 
   // The search spreads from the goal, and notes the way back to it from each tile.
   var spots = Set.of([goal]), ways_back: List<Direction> = [:up], done = 0
   while not spots.has(from.spot) {
     invariant are_ways_back(level, from, goal, spots, ways_back)
+    decreases Size.largest() - done
 
     spot = spots.key_at(done)
     for move in Direction.all {
@@ -72,6 +74,7 @@ pub fn stroll_to(level: Level, from: Position, goal: Spot) -> List<Direction> {
   var route = List<Direction>(), spot = from.spot
   while spot != goal {
     invariant replay(level, from, route) == from.at(spot)
+    decreases spots.position(spot) else 0
 
     move = ways_back[spots.position(spot) else panic("the way back has been searched")]
     proof replay_of_two(level, from, route, [move])
@@ -90,7 +93,9 @@ spec fn are_ways_back(
   moves: [Direction],
 ) -> Bool {
   1 <= spots.size == moves.size and spots.key_at(0) == goal and every at in 1..spots.size {
-    stroll_step(level, from.at(spots.key_at(at)), moves[at]) is not none
+    stroll_step(level, from.at(spots.key_at(at)), moves[at]) is some(next)
+      and spots.position(next.spot) is some(nearer)
+      and nearer < at
   }
 }
 
