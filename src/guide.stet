@@ -35,12 +35,17 @@ pub spec fn Guide.holds_from(self, level: Level, from: Position) -> Bool {
 }
 
 // It keeps her waiting only while it's too early to say, and gives up only once the search has
-// ended without finding a route.
-pub spec fn Guide.agrees_with(self, survey: Survey, dead_end: DeadEnd?) -> Bool {
+// ended without finding a route, and the check has none either.
+pub spec fn Guide.agrees_with(
+  self,
+  survey: Survey,
+  dead_end: DeadEnd?,
+  checked_route: List<Direction>?,
+) -> Bool {
   match self {
     :planning(:exit) => survey.verdict() is none
     :planning(:dead_end) => dead_end is none
-    :no_route(:exit) => survey.verdict() is some(:hopeless | :unknown)
+    :no_route(:exit) => survey.verdict() is some(:hopeless | :unknown) and checked_route is none
     :no_route(:dead_end) => dead_end is some(:nowhere | :unknown)
     :off | :leading(_, _, _) | :into_trap(_) => true
   }
@@ -61,8 +66,12 @@ pub fn plan(
     found.holds_from(survey.graph.level.value, survey.graph.origin())
   }
 
+  proved require if checked_route is some(route) {
+    leads_to_exit(survey.graph.level.value, survey.graph.origin(), route)
+  }
+
   claim result.holds_from(survey.graph.level.value, survey.graph.origin())
-  claim result.agrees_with(survey, dead_end) and result.goal() == goal
+  claim result.agrees_with(survey, dead_end, checked_route) and result.goal() == goal
 
   match goal {
     :exit => match survey.route_to_exit() {

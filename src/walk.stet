@@ -5,8 +5,8 @@ import ./dead_ends { DeadEnd, find_dead_end }
 import ./guide { Goal, Guide, guide_keeps_up, plan }
 import ./level { Direction, Level }
 import ./rules {
-  Position, hopeless_stays_hopeless, is_hopeless, is_reachable, start_is_reachable, step,
-  step_is_a_walk,
+  Position, hopeless_stays_hopeless, is_hopeless, is_reachable, leads_to_exit, start_is_reachable,
+  step, step_is_a_walk,
 }
 import ./survey { Budget, Survey, Verdict, is_beyond_budget, is_true_of }
 
@@ -49,7 +49,7 @@ pub type Walk {
   claim if @dead_end is some(:unknown | :nearest_known(_)) { @survey.has_run_out() }
   claim if @dead_end is some(found) { found.holds_from(@level.value, @trail[@moves.size].position) }
   claim @guide.holds_from(@level.value, @trail[@moves.size].position)
-  claim @guide.agrees_with(@survey, @dead_end)
+  claim @guide.agrees_with(@survey, @dead_end, @checked_route)
   claim if @probe is some(probe) {
     probe.at < @moves.size
       and probe.survey.is_about(@level.value, @trail[probe.at].position)
@@ -62,6 +62,15 @@ pub type Walk {
   claim if @check is some(check) and check.is_complete() {
     every visit in @trail { visit.verdict is some(:attainable | :hopeless) }
   }
+  claim if @checked_route is some(route) {
+    leads_to_exit(@level.value, @trail[@moves.size].position, route)
+  }
+  // After a complete check, she's never told that the exit is attainable and then refused a route.
+  claim if @check is some(check)
+      and check.is_complete()
+      and @trail[@moves.size].verdict == :attainable {
+        @guide != :no_route(:exit) and (@survey.verdict() != :unknown or @checked_route is not none)
+      }
 
 // Once a position is known to be hopeless, no later one is in doubt.
 spec fn stays_spoiled(trail: [Visit]) -> Bool {
@@ -81,6 +90,7 @@ pub spec fn Walk.is_unjudged(self) -> Bool {
   @trail.all(visit => visit.verdict is none)
     and @survey.graph.explored == 0
     and @dead_end is none
+    and @checked_route is none
     and @guide is :off
     and @probe is none
     and @check is none
@@ -234,6 +244,7 @@ fn Walk.settle_by(edit self, check: Check) {
   require check.is_complete()
   proved require check.level() == @level.value
   claim every visit in @trail { visit.verdict is some(:attainable | :hopeless) }
+  claim if @lamp() == :attainable and @survey.verdict() == :unknown { @checked_route is not none }
 
   prove every later in 0..@trail.size {
     every earlier in 0..later {

@@ -124,7 +124,9 @@ pub fn exit_distance(walk: Walk) -> Text {
   claim (walk.survey.distance_to_exit() is some(distance) and result == distance_away(distance))
     or (walk.checked_route is some(route) and result == "within {steps(route.size)}")
     or (result == "out of reach" and is_hopeless(walk.level.value, walk.position()))
-    or (result == "not found in budget" and walk.survey.has_run_out())
+    or (result == "not found in budget"
+      and walk.survey.has_run_out()
+      and not (walk.check is some(check) and check.is_complete()))
     or (result == "…" and walk.is_exploring())
 
   if walk.survey.distance_to_exit() is some(distance) { return distance_away(distance) }
