@@ -215,19 +215,26 @@ pub fn Atlas.locate(self, position: Position) -> Size? {
 // once, by a shortest stroll, so it repeats no position.
 pub fn Atlas.route_to(self, last: Size, goal: Spot) -> List<Direction> {
   require last < @homes.size
+  proved require covers(@plan, @homes.key_at(last), goal)
   claim replay(@level(), Position.start(@level()), result) == @homes.key_at(last).at(goal)
 
   // Each leg is found from its end, so the route is built backward.
   var route = List<Direction>(), at = last, end = goal
   while at > 0 {
-    invariant at < @homes.size
+    invariant at < @homes.size and covers(@plan, @homes.key_at(at), end)
     invariant replay(@level(), @homes.key_at(at).at(end), route) == @homes.key_at(last).at(goal)
 
     passage = @entrances[at][0]
     doorway = @plan.doorways[passage.doorway]
     before = @homes.key_at(passage.from).at(doorway.from)
-    leg = stroll_to(@level(), @homes.key_at(at).at(doorway.to), end)
     proof passage_arrives(@plan, @homes.key_at(passage.from), passage.doorway, @homes.key_at(at))
+    proof regions_join(
+      @level(),
+      @homes.key_at(at).at(doorway.to),
+      @homes.key_at(at),
+      @homes.key_at(at).at(end),
+    )
+    leg = stroll_to(@level(), @homes.key_at(at).at(doorway.to), end)
     proof replay_of_two(@level(), @homes.key_at(at).at(doorway.to), leg, route)
     proof replay_of_two(@level(), before, [doorway.move], leg + route)
     route = [doorway.move] + (leg + route)
@@ -235,8 +242,9 @@ pub fn Atlas.route_to(self, last: Size, goal: Spot) -> List<Direction> {
   }
 
   start = Position.start(@level())
-  leg = stroll_to(@level(), start, end)
   proof stroll_is_a_walk(@level(), start, @homes.key_at(0))
+  proof regions_join(@level(), start, @homes.key_at(0), start.at(end))
+  leg = stroll_to(@level(), start, end)
   proof replay_of_two(@level(), start, leg, route)
   leg + route
 }

@@ -10,7 +10,7 @@ import ./rules {
   AnyRoute, Position, hope_flows_back, is_at_exit, is_hopeless, is_reachable, leads_to_exit, replay,
   replay_of_two, step,
 }
-import ./stroll { region_shares_a_fate, stroll_is_a_walk, stroll_to }
+import ./stroll { region_shares_a_fate, regions_join, stroll_is_a_walk, stroll_to }
 import ./survey { Budget, Verdict, is_true_of }
 
 // The doorway to take out of a region, and the region that it leads to, which is nearer an exit.
@@ -184,13 +184,10 @@ pub fn Judge.route_to_exit(self, from: Position) -> List<Direction>? {
     decreases @depths[at].value
 
     doorway = @atlas.plan.doorways[signpost.doorway]
-    leg = stroll_to(level, @atlas.homes.key_at(at).at(spot), doorway.from)
-    proof passage_arrives(
-      @atlas.plan,
-      @atlas.homes.key_at(at),
-      signpost.doorway,
-      @atlas.homes.key_at(signpost.to),
-    )
+    home = @atlas.homes.key_at(at)
+    proof regions_join(level, home.at(spot), home, home.at(doorway.from))
+    leg = stroll_to(level, home.at(spot), doorway.from)
+    proof passage_arrives(@atlas.plan, home, signpost.doorway, @atlas.homes.key_at(signpost.to))
     proof replay_of_two(level, from, route, leg)
     proof replay_of_two(level, from, route + leg, [doorway.move])
     route.append(leg)

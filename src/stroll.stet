@@ -48,6 +48,8 @@ pub spec fn share_region(level: Level, one: Position, other: Position) -> Bool {
 
 // A shortest stroll to `goal`, which has to be in her region.
 pub fn stroll_to(level: Level, from: Position, goal: Spot) -> List<Direction> {
+  proved require can_stroll(level, from, from.at(goal))
+  claim never panics
   claim terminates
   claim replay(level, from, result) == from.at(goal)
 
@@ -55,11 +57,19 @@ pub fn stroll_to(level: Level, from: Position, goal: Spot) -> List<Direction> {
   var spots = Set.of([goal]), ways_back: List<Direction> = [:up], done = 0
   while not spots.has(from.spot) {
     invariant are_ways_back(level, from, goal, spots, ways_back)
+    invariant have_spread(level, from, spots, done)
     decreases Size.largest() - done
 
+    proof search_goes_on(level, from, goal, spots)
     spot = spots.key_at(done)
-    for move in Direction.all {
+    for tried, move in Direction.all {
       invariant are_ways_back(level, from, goal, spots, ways_back)
+      invariant done < spots.size
+        and spots.key_at(done) == spot
+        and have_spread(level, from, spots, done)
+      invariant every way: Direction {
+        if Int(way) < tried { has_spread(level, from, spots, spot, way) }
+      }
 
       next = spot.neighbor(move) else continue
       back = move.opposite()
@@ -74,6 +84,7 @@ pub fn stroll_to(level: Level, from: Position, goal: Spot) -> List<Direction> {
   var route = List<Direction>(), spot = from.spot
   while spot != goal {
     invariant replay(level, from, route) == from.at(spot)
+    invariant spots.has(spot)
     decreases spots.position(spot) else 0
 
     move = ways_back[spots.position(spot) else panic("the way back has been searched")]
@@ -96,6 +107,64 @@ spec fn are_ways_back(
     stroll_step(level, from.at(spots.key_at(at)), moves[at]) is some(next)
       and spots.position(next.spot) is some(nearer)
       and nearer < at
+  }
+}
+
+// If she can stroll to `spot` from its neighbor on this side, that has been found too.
+spec fn has_spread(
+  level: Level,
+  from: Position,
+  spots: Set<Spot>,
+  spot: Spot,
+  side: Direction,
+) -> Bool {
+  if spot.neighbor(side) is some(next)
+      and is_open(level, from, next, side.opposite())
+      and is_open(level, from, spot, side.opposite()) {
+    spots.has(next)
+  }
+}
+
+spec fn have_spread(level: Level, from: Position, spots: Set<Spot>, done: Int) -> Bool {
+  done <= spots.size and every at in 0..done {
+    every side: Direction { has_spread(level, from, spots, spots.key_at(at), side) }
+  }
+}
+
+proof fn search_follows_a_stroll(
+  level: Level,
+  from: Position,
+  spots: Set<Spot>,
+  spot: Spot,
+  route: [Direction],
+) {
+  require have_spread(level, from, spots, spots.size)
+  claim if stroll(level, from.at(spot), route) is some(end) and spots.has(end.spot) {
+    spots.has(spot)
+  }
+
+  decreases route.size
+
+  if route.size > 0 and stroll_step(level, from.at(spot), route[0]) is some(next) {
+    search_follows_a_stroll(level, from, spots, next.spot, route[1..])
+    if spots.position(next.spot) is some(at) {
+      prove has_spread(level, from, spots, spots.key_at(at), route[0].opposite())
+    }
+  }
+}
+
+// The search can't run out of tiles before it reaches her.
+proof fn search_goes_on(level: Level, from: Position, goal: Spot, spots: Set<Spot>) {
+  require can_stroll(level, from, from.at(goal)) and spots.has(goal)
+  claim if have_spread(level, from, spots, spots.size) { spots.has(from.spot) }
+
+  prove every route: AnyRoute {
+    if have_spread(level, from, spots, spots.size)
+        and stroll(level, from, route.moves) == from.at(goal) {
+      spots.has(from.spot)
+    }
+  } by {
+    search_follows_a_stroll(level, from, spots, from.spot, route.moves)
   }
 }
 
