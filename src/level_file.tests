@@ -7,16 +7,17 @@ import ./view
 with Fs, Disk, FileInfo, FileControl = FakeDisk.new()
 
 const escape = "\x1b"
+const ctrl_r = "\x12"
 const ctrl_s = "\x13"
+const question = "Press Ctrl-R to replace"
 
 type Desk { app: App, session: ui.Session }
 
 // She has opened the editor, and changed one tile.
-fn Desk.new() -> Desk {
-  source = "@...*\n"
+fn Desk.new(source: Str = "@...*\n", typed: Str = "#") -> Desk {
   io.save("level.txt", source)
   var desk = Desk { app: App.new("level.txt", source, 100), session: ui.Session.new((90, 8)) }
-  desk.press("e\x1b[C#")
+  desk.press("e\x1b[C{typed}")
   desk
 }
 
@@ -30,7 +31,40 @@ fn Desk.press(edit self, keys: Str) -> ignorable Text {
   frame.text()
 }
 
-fn edit_elsewhere(source: Str) { Fs.files["level.txt"] = copy source.bytes }
+fn edit_elsewhere(contents: [u8]) { Fs.files["level.txt"] = copy contents }
+
+// This isn't valid UTF-8.
+fn latin_1_level(map: Str) -> List<u8> { concat(["; caf", [0xe9], "\n{map}\n"]) }
+
+test "Ctrl-S only asks about another program's edit, however often it's pressed" {
+  var desk = Desk.new("@.*\n", typed: "a")
+  edit_elsewhere("@..*\n")
+  reload(edit desk.app, "level.txt")
+  for keys in [ctrl_s.repeat(2), ctrl_s.repeat(1)] {
+    screen = desk.press(keys)
+    expect Fs.files["level.txt"] == "@..*\n" and screen.contains(question)
+  }
+
+  expect desk.press(ctrl_r).contains("u undo") and Fs.files["level.txt"] == "@a*\n"
+}
+
+test "Ctrl-R does nothing unless she's been asked, and an ordinary save asks nothing" {
+  var desk = Desk.new("@.*\n", typed: "a")
+  expect desk.press(ctrl_r).contains("Editing") and Fs.files["level.txt"] == "@.*\n"
+  expect desk.press(ctrl_s).contains("u undo") and Fs.files["level.txt"] == "@a*\n"
+}
+
+test "a file that appears withdraws the question, even if it isn't valid text" {
+  var desk = Desk.new("@.*\n", typed: "a")
+  io.remove("level.txt")
+  desk.press(ctrl_s)
+  edit_elsewhere(latin_1_level("@...*"))
+  desk.press(ctrl_r)
+  screen = desk.press(ctrl_s)
+  expect Fs.files["level.txt"] == latin_1_level("@...*") and screen.contains(question)
+  desk.press(ctrl_r)
+  expect Fs.files["level.txt"] == "@a*\n"
+}
 
 test "Esc asks again after a save that failed" {
   var desk = Desk.new()
