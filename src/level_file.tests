@@ -1,4 +1,5 @@
 // Editing on the screen, with a disk that can fill and that another program also writes to.
+import random
 import sim
 import system { FakeDisk }
 import extra/term_ui as ui
@@ -125,6 +126,48 @@ test "her draft, or another's edit, is lost only by answering a question that's 
 
     reload(edit desk.app, "level.txt")
     expect (desk.app.draft is none) == (is_saved or is_discarded)
+  }
+}
+
+// What another program may leave in the level's place.
+type Version = original | text | other_text | empty | latin_1 | other_latin_1 | missing
+
+fn Version.contents(self) -> List<u8>? {
+  match self {
+    :original => copy "@...*\n".bytes
+    :text => copy "@.a.*\n".bytes
+    :other_text => copy "@.b.*\n".bytes
+    :empty => List<u8>()
+    :latin_1 => latin_1_level("@.*")
+    :other_latin_1 => latin_1_level("*.@")
+    :missing => none
+  }
+}
+
+test "an edit is replaced just when Ctrl-R answers a question about those very bytes" (seed: u64) {
+  var desk = Desk.new(), rng = random.new(seed), version = Version.original
+  var asked_about: Version? = none
+  for _ in 0..30 {
+    if rng.below(2) == 0 {
+      version = Version.all[rng.below(Version.all.size)]
+      if version.contents() is some(bytes) { edit_elsewhere(bytes) } else { io.remove("level.txt") }
+    }
+
+    // The keys may come before the regular reload, and several may come at once.
+    keys = ["", ctrl_r, ctrl_s, ctrl_s, ctrl_s][rng.below(5)].repeat(1 + rng.below(3))
+    if keys.is_empty() or rng.below(2) == 0 { reload(edit desk.app, "level.txt") }
+    screen = desk.press(keys)
+
+    if asked_about != version { asked_about = none }
+    if (keys.contains(ctrl_s) and version == :original)
+        or (keys.contains(ctrl_r) and asked_about == version) {
+      expect Fs.files["level.txt"] == "@#..*\n" and desk.app.draft is none
+      (desk, version, asked_about) = (Desk.new(), :original, none)
+    } else {
+      if keys.contains(ctrl_s) { asked_about = version }
+      expect Fs.files.get("level.txt") == version.contents() and desk.app.draft is not none
+      expect screen.contains("The file has changed") == (asked_about is not none)
+    }
   }
 }
 
