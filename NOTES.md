@@ -16,7 +16,7 @@ The program follows these readings until the owner says otherwise.
 8. A move is refused only for a true reason. It changes only the key, door or circuit of the tile that it enters.
 9. The screen says that the budget ran out only if it did.
 10. An edit keeps both budgets, and every step up to the first that's no longer legal.
-11. Esc throws away changes, and Ctrl-S replaces another program's edit, only while the screen is asking whether to.
+11. Esc throws away changes only while the screen is asking whether to. Another program's edit is replaced only by Ctrl-R, in answer to a question about that very edit.
 12. Every trap that's listed is real: its route replays legally, key for key, and its last step is the one that spoils the level.
 13. A complete check misses no trap and nothing unreached, and nothing that it calls unreached can be entered. An incomplete one calls nothing unreached.
 14. What the check tells the lamp is true. After a complete check, no step is unknown, and a rewind blames its step outright.
@@ -39,6 +39,8 @@ The program follows these readings until the owner says otherwise.
 - Any change to the file counts as an edit, even one to a comment. It's noticed within a quarter of a second, and a key that's pressed meanwhile acts on the old level.
 - A level that can't be read at the start is an error, with exit code 1. Later, that only turns the lamp off.
 - The editor saves a level that has a mistake, keeps CR LF line ends, and drops a byte-order mark.
+- Typing, moving the editor's cursor, Esc or a failed save withdraws the question about replacing the file. Ctrl-S asks it again.
+- A file whose bytes can't be read is never replaced, since a change to it couldn't be seen. Ctrl-S says why, and the draft stays open.
 - A draft that's unsaved at Ctrl-C or a signal is printed. It doesn't survive closing the terminal.
 - The check's budget counts regions, nearest first. A region is all that she can walk between both ways without changing a key, door or switch.
 - The check's findings appear when it ends. Their marks stay on the map after the list is closed, even if the budget ran out.

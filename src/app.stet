@@ -36,14 +36,15 @@ pub data Draft {
 pub type Notice =
   | news(Text)
   | confirm_cancel
-  | confirm_replace  // Any further change to the file withdraws this.
+  // It's about these very bytes, or a missing file. Any further change to the file withdraws it.
+  | confirm_replace(contents: List<u8>?)
 
 pub fn Notice.message(self) -> Str {
   match self {
     :news(text) => text
     :confirm_cancel => "Press Esc again to throw away your changes, or Ctrl-S to save them."
-    :confirm_replace =>
-      "The file has changed since you began editing. Press Ctrl-S again to replace it."
+    :confirm_replace(_) =>
+      "The file has changed since you began editing. Press Ctrl-R to replace it."
   }
 }
 

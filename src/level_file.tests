@@ -26,7 +26,11 @@ fn Desk.new(source: Str = "@...*\n", typed: Str = "#") -> Desk {
 fn Desk.press(edit self, keys: Str) -> ignorable Text {
   @session.send_keys(keys, uses_alt: false)
   frame = @session.render((edit provider) => with ui.View = edit provider {
-    view.show(edit @app, (edit current) => save(edit current, "level.txt"))
+    view.show(
+      edit @app,
+      (edit current) => save(edit current, "level.txt"),
+      (edit current) => replace_edit(edit current, "level.txt"),
+    )
   })
 
   frame.text()
@@ -78,13 +82,30 @@ test "Esc asks again after a save that failed" {
 test "a save asks again if she went on without answering" {
   var desk = Desk.new()
   edit_elsewhere("@*\n")
-  expect desk.press(ctrl_s).contains("Ctrl-S again")
-  expect not desk.press(each("#", escape)).contains("Ctrl-S again")
-  desk.press(ctrl_s)
+  expect desk.press(ctrl_s).contains(question)
+  expect not desk.press(each("#", escape)).contains(question)
+  desk.press(each(ctrl_s, ctrl_r))
   expect Fs.files["level.txt"] == "@*\n"
 }
 
-type Action = change_tile | cancel | save | save_to_full_disk | edit_elsewhere | remove_file
+test "a file that can't be read withdraws the question, and is never replaced" {
+  var desk = Desk.new()
+  edit_elsewhere(latin_1_level("@.*"))
+  desk.press(ctrl_s)
+  Fs.denied.push("level.txt")
+  expect not desk.press(ctrl_r).contains(question)
+  expect desk.press("{ctrl_s}{ctrl_r}").contains("Not saved")
+  expect Fs.files["level.txt"] == latin_1_level("@.*")
+}
+
+type Action =
+  | change_tile
+  | cancel
+  | save
+  | answer
+  | save_to_full_disk
+  | edit_elsewhere
+  | remove_file
 
 test "her draft, or another's edit, is lost only by answering a question that's on the screen" {
   var desk = Desk.new(), is_edited_elsewhere = false
@@ -101,16 +122,25 @@ test "her draft, or another's edit, is lost only by answering a question that's 
       }
       :save => {
         desk.press(ctrl_s)
-        is_saved = not is_edited_elsewhere or screen.contains("Ctrl-S again")
+        is_saved = not is_edited_elsewhere
         if is_saved {
           expect Fs.files["level.txt"] == draft.bytes
         } else {
-          expect Fs.files.get("level.txt") == file and desk.press("").contains("Ctrl-S again")
+          expect Fs.files.get("level.txt") == file and desk.press("").contains(question)
+        }
+      }
+      :answer => {
+        desk.press(ctrl_r)
+        is_saved = screen.contains(question)
+        if is_saved {
+          expect Fs.files["level.txt"] == draft.bytes
+        } else {
+          expect Fs.files.get("level.txt") == file and desk.press("") == screen
         }
       }
       :save_to_full_disk => {
         Fs.free_bytes = 0
-        desk.press(ctrl_s)
+        desk.press("{ctrl_s}{ctrl_r}")
         Fs.free_bytes = 1_000_000
         expect Fs.files.get("level.txt") == file
       }

@@ -2,6 +2,7 @@
 //
 // Playtests a dungeon level on the terminal, or checks it for a script.
 import cli
+import file_changes { Snapshot }
 import io
 import printf
 import screen_io { ScreenIo }
@@ -24,6 +25,10 @@ data Options {
 
 Options is cli.Cli { level as "LEVEL", budget as "-b --budget" }
 
+// A file is only ever replaced by these two, whose own claims say when.
+claim never uses files except [files.read, Snapshot.replace_if_unchanged]
+claim never uses Snapshot.replace_if_unchanged except [level_file.save, level_file.replace_edit]
+
 // How long the program has to finish after a signal such as SIGTERM.
 const time_to_stop = 5s
 const reload_period = 250ms
@@ -35,7 +40,11 @@ fn run_on_screen(edit app: App, path: Path) -> ui.Ending {
     ui.run_without_undo(
       ui.Options { uses_mouse: false, uses_alt: false },
       (edit provider) => with ui.View = edit provider {
-        view.show(edit app, save: (edit current) => level_file.save(edit current, path))
+        view.show(
+          edit app,
+          save: (edit current) => level_file.save(edit current, path),
+          replace_edit: (edit current) => level_file.replace_edit(edit current, path),
+        )
         if ui.every("reload", reload_period) { level_file.reload(edit app, path) }
       },
     )

@@ -132,6 +132,7 @@ test "an edit is noticed while a key is held down, or the help is open" {
   expect code == 0
 }
 
+const ctrl_r = "\x12"
 const ctrl_s = "\x13"
 
 test "an edit on the screen is saved, and the level is judged again" {
@@ -146,7 +147,7 @@ test "a save asks before it replaces another program's edit" {
   run_as_written()
   Stdin.after(1s, "e\x1b[C#")
   Stdin.after(2100ms, ctrl_s)
-  Stdin.after(4s, "{ctrl_s}q")
+  Stdin.after(4s, "{ctrl_r}q")
   (code, _) = tasks.all(
     () => main(),
     () => {
@@ -154,7 +155,7 @@ test "a save asks before it replaces another program's edit" {
       _ = tasks.sleep(2090ms)
       Fs.files["level.txt"] = copy "@*\n".bytes
       _ = tasks.sleep(1s)
-      expect Fs.files["level.txt"] == "@*\n" and last_screen().contains("Ctrl-S again")
+      expect Fs.files["level.txt"] == "@*\n" and last_screen().contains("Press Ctrl-R")
     },
   )
   expect code == 0 and Fs.files["level.txt"] == ".<@#*\n"
