@@ -169,3 +169,32 @@ test "a draft that can't be saved stays open, and is printed after Ctrl-C" {
   expect main() == 130 and Fs.files["level.txt"] == ".<@.*\n"
   expect last_screen().contains("Not saved") and Stdout.out.contains("your draft:\n.<@#*\n")
 }
+
+// Opens the editor on `@.*`, types over the dot, and closes the terminal.
+fn type_and_hang_up(typed: Str) {
+  Fs.files["level.txt"] = copy "@.*\n".bytes
+  Stdin.after(1s, "e\x1b[C{typed}")
+  Signals.after(2s, :hup)
+  _ = main()
+}
+
+test "closing the terminal keeps a changed draft beside the level" {
+  run_as_written()
+  type_and_hang_up("a")
+  expect Fs.files.get("level.txt.draft") == copy "@a*\n".bytes and Signals.exit_signal == :hup
+  expect Fs.files["level.txt"] == "@.*\n" and Fs.files.size == 2
+}
+
+test "a second draft takes the next name" {
+  run_as_written()
+  Fs.files["level.txt.draft"] = copy "@a*\n".bytes
+  type_and_hang_up("b")
+  expect Fs.files.get("level.txt.draft2") == copy "@b*\n".bytes
+  expect Fs.files["level.txt.draft"] == "@a*\n" and Fs.files.size == 3
+}
+
+test "an unchanged draft leaves nothing" {
+  run_as_written()
+  type_and_hang_up(each("", "."))
+  expect Fs.files.keys() == ["level.txt"]
+}
