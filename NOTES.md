@@ -21,6 +21,7 @@ The program follows these readings until the owner says otherwise.
 13. A complete check misses no trap and nothing unreached, and nothing that it calls unreached can be entered. An incomplete one calls nothing unreached.
 14. What the check tells the lamp is true. After a complete check, no step is unknown, and a rewind blames its step outright.
 15. After a complete check, if the lamp says attainable, `x` finds a route to an exit and "Exit" gives its distance, whatever the walking budget.
+16. Keeping a draft never changes a file that's already there.
 
 ## Other rules that a user would notice
 - A position is where the player stands, together with the state of the keys, doors and switches. A dead end is any position from which the exit can't be reached, even if there's still room to walk.
@@ -41,7 +42,8 @@ The program follows these readings until the owner says otherwise.
 - The editor saves a level that has a mistake, keeps CR LF line ends, and drops a byte-order mark.
 - Typing, moving the editor's cursor, Esc or a failed save withdraws the question about replacing the file. Ctrl-S asks it again.
 - A file whose bytes can't be read is never replaced, since a change to it couldn't be seen. Ctrl-S says why, and the draft stays open.
-- A draft that's unsaved at Ctrl-C or a signal is printed. It doesn't survive closing the terminal.
+- SIGHUP counts as closing the terminal, even if the terminal is still there. The draft is then printed as well as kept.
+- If a draft's file can't be made, as in a read-only folder, the draft is only printed, so it's lost if the terminal has gone.
 - The check's budget counts regions, nearest first. A region is all that she can walk between both ways without changing a key, door or switch.
 - The check's findings appear when it ends. Their marks stay on the map after the list is closed, even if the budget ran out.
 - An incomplete check tells the lamp nothing, and offers no route to the exit.

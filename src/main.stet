@@ -6,8 +6,10 @@ import file_changes { Snapshot }
 import io
 import printf
 import screen_io { ScreenIo }
+import sockets
 import system
 import terminal
+import unix { SignalKind }
 import extra/term_ui as ui
 import ./app { App, usual_check_budget }
 import ./level_file
@@ -25,17 +27,18 @@ data Options {
 
 Options is cli.Cli { level as "LEVEL", budget as "-b --budget" }
 
-// A file is only ever replaced by these two, whose own claims say when.
-claim never uses files except [files.read, Snapshot.replace_if_unchanged]
+// A file is only ever replaced by `save` and `replace_edit`, whose own claims say when.
+claim never uses files except [files.read, Snapshot.replace_if_unchanged, io.save_new]
 claim never uses Snapshot.replace_if_unchanged except [level_file.save, level_file.replace_edit]
+claim never uses io.save_new except [level_file.keep_draft]
 
 // How long the program has to finish after a signal such as SIGTERM.
 const time_to_stop = 5s
 const reload_period = 250ms
 
 // Takes over the terminal, runs the view until it ends, and then puts the terminal back.
-fn run_on_screen(edit app: App, path: Path) -> ui.Ending {
-  (ending, received) = terminal.full_screen(time_to_stop, screen => with ScreenIo = screen.io() {
+fn run_on_screen(edit app: App, path: Path) -> (ui.Ending, SignalKind?) {
+  terminal.full_screen(time_to_stop, screen => with ScreenIo = screen.io() {
     // `ui.run` would copy every explored position twice for each event.
     ui.run_without_undo(
       ui.Options { uses_mouse: false, uses_alt: false },
@@ -49,10 +52,39 @@ fn run_on_screen(edit app: App, path: Path) -> ui.Ending {
       },
     )
   })
+}
+
+// Prints a changed draft, and keeps it in a file too if there may be no terminal to read it on.
+fn rescue_draft(app: App, path: Path, received: SignalKind?) {
+  draft = app.draft else return
+  if not draft.editor.is_changed() { return }
+
+  // A terminal can go without a signal, as it does if SIGHUP is ignored.
+  if received == :hup or not Terminal.is_terminal(:output) {
+    level_file.keep_draft(path, draft.editor.source()) catch e {
+      Log.line("walk: can't keep the draft: {e}")
+    }
+  }
+
+  Console.print("The level wasn't saved. Here's your draft:")
+  for line in draft.editor.source().lines() { Console.print(printf.replace_control_chars(line)) }
+}
+
+// Returns the exit code.
+fn playtest(edit app: App, path: Path) -> u8 {
+  (ending, received) = run_on_screen(edit app, path) catch e {
+    rescue_draft(app, path, received: none)
+    return io.report(1, "walk: can't use the terminal: {e}")
+  }
+
+  rescue_draft(app, path, received)
 
   // If a signal stopped the program, it exits by that signal once main has returned.
   if received is some(signal) { Signals.exit_with_signal(signal) }
-  ending
+  match ending {
+    :quit => 0
+    :interrupted => 130  // as a shell reports Ctrl-C
+  }
 }
 
 fn main() -> u8 {
@@ -66,17 +98,7 @@ fn main() -> u8 {
   }
 
   var app = App.new(options.level.text(), source, options.budget, options.check_budget)
-  ending = run_on_screen(edit app, path) catch e {
-    return io.report(1, "walk: can't use the terminal: {e}")
-  }
 
-  if app.draft is some(draft) and draft.editor.is_changed() {
-    Console.print("The level wasn't saved. Here's your draft:")
-    for line in draft.editor.source().lines() { Console.print(printf.replace_control_chars(line)) }
-  }
-
-  match ending {
-    :quit => 0
-    :interrupted => 130  // as a shell reports Ctrl-C
-  }
+  // A terminal that closes can send a second SIGHUP, which mustn't come before the draft is safe.
+  sockets.ignore_signals([:hup], () => playtest(edit app, path))
 }

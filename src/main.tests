@@ -198,3 +198,11 @@ test "an unchanged draft leaves nothing" {
   type_and_hang_up(each("", "."))
   expect Fs.files.keys() == ["level.txt"]
 }
+
+test "a draft that can't be kept is still printed, with the reason" {
+  run_as_written()
+  Fs.free_bytes = 0
+  type_and_hang_up("a")
+  expect Fs.files.keys() == ["level.txt"] and Stdout.out.contains("your draft:\n@a*\n")
+  expect Log.lines.any(line => line.contains("can't keep the draft"))
+}
