@@ -92,6 +92,20 @@ test "the check's budget applies on the screen too" {
   expect main() == 0 and last_screen().contains(each("Check budget 1 ", "there may be more."))
 }
 
+test "an option can set a budget that + can't, and - still halves it" {
+  run_as_written()
+  Env.arguments = ["level.txt", "--budget", "20000000", "--check-budget", "20000000"]
+  (keys, expected) = each(
+    ("+", "Budget    20,000,000 "),
+    ("+-", "Budget    10,000,000 "),
+    ("c+", "Check budget 20,000,000 "),
+    ("c+-", "Check budget 10,000,000 "),
+  )
+  Stdin.after(1s, keys)
+  Stdin.after(2s, "q")
+  expect main() == 0 and last_screen().contains(expected)
+}
+
 test "--check prints only a message if the level is unreadable or has a mistake" {
   Fs.files["wrong.txt"] = copy "; a comment\n@?*\n".bytes
   (name, message) =

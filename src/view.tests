@@ -103,6 +103,12 @@ test "+ and - change the budget, within the numbers that it can be" {
   expect screen.press("+".repeat(64)).contains("can't be any larger")
 }
 
+test "+ stops at each budget's limit, and names the option that can set more" {
+  var screen = Screen.new("@.*", budget: 200_000, check_budget: 2_000_000)
+  expect screen.press("+".repeat(10)).contains(each("Budget    12,800,000 ", "--budget"))
+  expect screen.press("c+++").contains(each("Check budget 8,000,000 ", "--check-budget"))
+}
+
 test "the sidebar shows the keys that she holds, and the steps that mattered" {
   var screen = Screen.new("@aab.A>..\n*")
   screen.wait()
