@@ -26,6 +26,13 @@ pub spec fn Stage.resumes(self, bookmark: Bookmark) -> Bool {
   }
 }
 
+spec fn Stage.budget(self) -> Budget {
+  match self {
+    :walking(walk) => walk.survey.budget
+    :no_level(_, bookmark) => bookmark.budget
+  }
+}
+
 pub data Draft {
   editor: Editor,
   // The file's text when she began. Anything else in the file is someone else's edit.
@@ -65,6 +72,11 @@ pub type App {
   // A Walk's verdicts are true of its own level, so this makes them true of the latest text.
   claim if @stage is :walking(walk) { @source is some(text) and level_in(text) == walk.level.value }
   claim if @source is some(text) and level_in(text) is not none { @stage is :walking(_) }
+  // Only the command line can set a budget above these, so a held key can't use up the memory.
+  claim every pub method {
+    @stage.budget() <= max((old @stage).budget(), 12_800_000)
+      and @check_budget <= max(old @check_budget, 8_000_000)
+  }
 
 fn level_in(text: Str) -> Level? {
   Level.parse(text) catch _ { none }
