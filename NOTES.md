@@ -22,6 +22,7 @@ The program follows these readings until the owner says otherwise.
 14. What the check tells the lamp is true. After a complete check, no step is unknown, and a rewind blames its step outright.
 15. After a complete check, if the lamp says attainable, `x` finds a route to an exit and "Exit" gives its distance, whatever the walking budget.
 16. Keeping a draft never changes a file that's already there.
+17. No key raises the walking budget above 12,800,000, or the check's above 8,000,000. A refused `+` changes no budget, verdict or route.
 
 ## Other rules that a user would notice
 - A position is where the player stands, together with the state of the keys, doors and switches. A dead end is any position from which the exit can't be reached, even if there's still room to walk.

@@ -84,6 +84,10 @@ fn level_in(text: Str) -> Level? {
 
 pub const usual_check_budget = 2_000_000
 
+// As far as + goes. The command line can set more.
+const budget_limit = 12_800_000
+const check_budget_limit = 8_000_000
+
 pub fn App.new(
   file_name: Str,
   source: Str,
@@ -244,9 +248,16 @@ pub fn App.lead_into_selected(edit self) {
 }
 
 pub fn App.double_check_budget(edit self) {
-  match @check_budget.checked_mul(2) {
-    some(budget) => @set_check_budget(budget)
-    none => @notice = :news(wording.largest_budget)
+  claim if 2 * (old @check_budget) <= 8_000_000 {
+    @check_budget == 2 * (old @check_budget)
+  } else {
+    identical(@stage, old @stage) and @check_budget == old @check_budget
+  }
+
+  if @check_budget > check_budget_limit / 2 {
+    @notice = :news(wording.budget_limit(check_budget_limit, "--check-budget"))
+  } else {
+    @set_check_budget(2 * @check_budget)
   }
 }
 
@@ -284,6 +295,14 @@ pub fn App.obey(edit self, command: Command) {
 fn obey(edit walk: Walk, command: Command) -> Text? {
   claim walk.level == old walk.level
   claim command is :double_budget | :halve_budget or walk.survey.budget == old walk.survey.budget
+  claim if command is :halve_budget { walk.survey.budget <= old walk.survey.budget }
+  claim if command is :double_budget {
+    if 2 * (old walk.survey.budget) <= 12_800_000 {
+      walk.survey.budget == 2 * (old walk.survey.budget)
+    } else {
+      identical(walk, old walk)
+    }
+  }
 
   // A route is followed key for key, and what's left of it stays on show.
   claim if command is :follow_guide and (old walk.guide).route().first() is some(move) {
@@ -308,8 +327,13 @@ fn obey(edit walk: Walk, command: Command) -> Text? {
     :lead_to(goal) => walk.lead_to(goal)
     :follow_guide => if walk.guide.route().first() is some(move) { walk.go(move) }
     :dismiss_guide => walk.dismiss_guide()
-    :double_budget =>
-      walk.set_budget(walk.survey.budget.checked_mul(2) else return wording.largest_budget)
+    :double_budget => {
+      if walk.survey.budget > budget_limit / 2 {
+        return wording.budget_limit(budget_limit, "--budget")
+      }
+
+      walk.set_budget(2 * walk.survey.budget)
+    }
     :halve_budget => walk.set_budget(walk.survey.budget.ceil_div(2))
   }
 

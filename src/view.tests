@@ -100,13 +100,19 @@ test "+ and - change the budget, within the numbers that it can be" {
   var screen = Screen.new("@....#*", budget: 4)
   expect screen.press("+").contains(each("HOPELESS", "Budget    8 "))
   expect screen.press("-----").contains("Budget    1 ")
-  expect screen.press("+".repeat(64)).contains("can't be any larger")
+  expect screen.press("+".repeat(64)).contains(each("Budget    8,388,608 ", "--budget"))
 }
 
 test "+ stops at each budget's limit, and names the option that can set more" {
   var screen = Screen.new("@.*", budget: 200_000, check_budget: 2_000_000)
   expect screen.press("+".repeat(10)).contains(each("Budget    12,800,000 ", "--budget"))
   expect screen.press("c+++").contains(each("Check budget 8,000,000 ", "--check-budget"))
+}
+
+test "a refused + leaves the route on show" {
+  var screen = Screen.new("@.*", budget: 6_400_001, check_budget: 4_000_001)
+  expect screen.press("x{each("", "c")}+")
+    .contains(each("+ can't go above", "ATTAINABLE", "Budget    6,400,001 ", "\n →×2"))
 }
 
 test "the sidebar shows the keys that she holds, and the steps that mattered" {
@@ -353,7 +359,7 @@ test "+ and - change the check's budget, and an incomplete check runs again" {
   expect screen.press("c").contains(each("Exit: unknown", "so there may be more."))
   expect screen.press("+").contains(each("Complete.", "Check budget 4 ", "Budget    1,000"))
   expect screen.press("---").contains(each("Complete.", "Check budget 1 "))
-  expect screen.press("+".repeat(64)).contains("can't be any larger")
+  expect screen.press("+".repeat(64)).contains(each("Check budget 4,194,304 ", "--check-budget"))
   expect screen.press("\x1b+").contains("Budget    2,000")
 }
 

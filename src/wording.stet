@@ -8,7 +8,9 @@ import ./walk { Walk }
 
 pub fn steps(count: Size) -> Text { count.with_noun("step", "steps") }
 
-pub const largest_budget = "The budget can't be any larger."
+pub fn budget_limit(limit: Int, option: Str) -> Text {
+  "+ can't go above {limit.with_commas()}, but {option} can."
+}
 
 pub fn obstacle(reason: Obstacle) -> Text {
   match reason {
