@@ -1,7 +1,8 @@
 #!/usr/bin/env python3
-"""Checks the two large sample levels with the built program, which has 30 seconds for each."""
+"""Checks large levels with the built program, against the clock, and replays their routes."""
 import os
 import subprocess
+import tempfile
 from pathlib import Path
 
 LEVELS = Path(__file__).resolve().parent.parent / "levels"
@@ -16,16 +17,17 @@ FLIPS = {"1": str.maketrans("()", ")("), "2": str.maketrans("[]", "][")}
 
 def trap_at_end(text, arrows):
     """Replays a route such as "→×3 ↓" on the level's text, and names its last step as a trap."""
-    rows = text.splitlines()
+    rows = text.split("\n")
     row = next(number for number, line in enumerate(rows) if "@" in line)
     column = rows[row].index("@")
-    pocket, visited = [], {(row, column, *rows)}
+    pocket, visited = [], {(row, column, text)}
     for word in arrows.split():
         arrow, _, times = word.partition("×")
         name, drop, down, right = MOVES[arrow]
         for _ in range(int(times or 1)):
             behind = rows[row][column]
             row, column = row + down, column + right
+            assert row >= 0 and column >= 0, f"a move off the map in {arrows}"
             symbol = rows[row][column]
             assert behind != "*" and symbol not in "# )]", f"a blocked move in {arrows}"
             assert all(tile == drop for tile in (behind, symbol) if tile in "^v<>"), arrows
@@ -37,28 +39,52 @@ def trap_at_end(text, arrows):
                 else:
                     pocket.remove(symbol.lower())
                 rows[row] = rows[row][:column] + "." + rows[row][column + 1 :]
-            assert (row, column, *rows) not in visited, f"a position repeats in {arrows}"
-            visited.add((row, column, *rows))
+            if symbol in "12abAB":
+                text = "\n".join(rows)
+            assert (row, column, text) not in visited, f"a position repeats in {arrows}"
+            visited.add((row, column, text))
     return f"Trap: line {row + 1}, column {column + 1}, {name}"
 
 
-def expect_traps(file_name, traps):
-    level = LEVELS / file_name
+def expect_traps(level, traps, seconds=30):
     command = [os.environ["PROGRAM"], level, "--check"]
-    run = subprocess.run(command, capture_output=True, encoding="utf-8", timeout=30)
+    run = subprocess.run(command, capture_output=True, encoding="utf-8", timeout=seconds)
     assert run.returncode == 3 and run.stderr == "", run
 
     first, *findings, last = run.stdout.splitlines()
     assert (first, last) == ("Exit: attainable", "Complete."), run.stdout
     listed = [line.rsplit(": ", 1) for line in findings]
     assert [trap for trap, _ in listed] == traps, run.stdout
+    text = level.read_text()
     for trap, arrows in listed:
-        assert trap_at_end(level.read_text(), arrows) == trap, arrows
+        assert trap_at_end(text, arrows) == trap, arrows
 
 
-expect_traps("treasury.txt", ["Trap: line 9, column 12, down", "Trap: line 9, column 20, down"])
+def expect_pits(rows):
+    """A pit is a drop onto a wall. The pits are this level's only traps."""
+    pits = [
+        f"Trap: line {row + 1}, column {column + 1}, down"
+        for row, line in enumerate(rows[:-1])
+        for column, symbol in enumerate(line)
+        if symbol == "v" and rows[row + 1][column] == "#"
+    ]
+    assert len(pits) == 3600
+    with tempfile.TemporaryDirectory() as folder:
+        level = Path(folder) / "pits.txt"
+        level.write_text("\n".join(rows) + "\n")
+        expect_traps(level, pits, seconds=10)
+
+
+def room(*pattern):
+    """600 by 600 tiles, with these rows at the foot of each square of 10 by 10."""
+    return [row * 60 for row in ["." * 10] * (10 - len(pattern)) + list(pattern)] * 60
+
+
 expect_traps(
-    "keep.txt",
+    LEVELS / "treasury.txt", ["Trap: line 9, column 12, down", "Trap: line 9, column 20, down"]
+)
+expect_traps(
+    LEVELS / "keep.txt",
     [
         "Trap: line 7, column 29, down",
         "Trap: line 7, column 37, down",
@@ -67,3 +93,6 @@ expect_traps(
         "Trap: line 15, column 29, down",
     ],
 )
+
+PITTED = room("........v.", "........#.")
+expect_pits(["@" + "." * 599 + "*"] + PITTED[1:])
