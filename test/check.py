@@ -96,3 +96,14 @@ expect_traps(
 
 PITTED = room("........v.", "........#.")
 expect_pits(["@" + "." * 599 + "*"] + PITTED[1:])
+
+# No large room may be searched again for each trap, wherever it lies on the way to them.
+# Here every route crosses an empty room, takes a key and opens a door first.
+expect_pits(["@" + "." * 599] + ["." * 600] * 299 + ["#a#", "#A#"] + PITTED + ["*"])
+
+# Here the findings go back and forth between two rooms.
+HALVED = [row[:300] + "#" + row[300:] for row in PITTED]
+expect_pits(["@" + "." * 299 + ">" + "." * 300 + "*"] + HALVED[1:])
+
+# Here each pit has an alcove of its own, so no two routes end in the same region.
+expect_pits(["@"] + room(".......#v#", ".......#.*", ".......#v#", "........#."))
