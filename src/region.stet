@@ -4,7 +4,7 @@ import ./floor_plan { Doorway, FloorPlan, is_doorway, room_is_in_one_region, roo
 import ./level { Direction, Spot }
 import ./rules { AnyRoute, Position, step }
 import ./stroll {
-  can_stay, can_stroll, can_take_a_step, is_open, regions_join, share_region, stroll,
+  can_stay, can_take_a_step, is_linked, is_open, regions_join, share_region, stroll,
   stroll_is_a_walk, stroll_step, strolls_join,
 }
 
@@ -16,21 +16,13 @@ spec fn is_listed(numbers: [Size], has: [Bool], room_count: Int) -> Bool {
     and every room: Size { numbers.has(room) == (room < has.size and has[room]) }
 }
 
-spec fn is_linked(plan: FloorPlan, position: Position, spot: Spot, is_backward: Bool) -> Bool {
-  if is_backward {
-    can_stroll(plan.level.value, position.at(spot), position)
-  } else {
-    can_stroll(plan.level.value, position, position.at(spot))
-  }
-}
-
 // The rooms that she can stroll to, or if `is_backward`, those from which she could stroll here.
 fn flood(plan: FloorPlan, position: Position, is_backward: Bool) -> Rooms {
   claim is_listed(result.numbers, result.has, plan.anchors.size)
   claim plan.room_numbers.get(position.spot) is some(room) and result.numbers.first() == room
   claim every spot: Spot {
     if plan.room_numbers.get(spot) is some(room) {
-      result.has[room] == is_linked(plan, position, spot, is_backward)
+      result.has[room] == is_linked(plan.level.value, position, spot, is_backward)
     }
   }
 
@@ -191,7 +183,7 @@ fn Rooms.doorway_count(self, plan: FloorPlan) -> Int {
 spec fn are_linked(plan: FloorPlan, position: Position, has: [Bool], is_backward: Bool) -> Bool {
   every spot: Spot {
     if plan.room_numbers.get(spot) is some(room) and room < has.size and has[room] {
-      is_linked(plan, position, spot, is_backward)
+      is_linked(plan.level.value, position, spot, is_backward)
     }
   }
 }
@@ -223,10 +215,10 @@ spec fn is_flooded(
 
 proof fn whole_room_is_linked(plan: FloorPlan, position: Position, spot: Spot, is_backward: Bool) {
   claim every other: Spot {
-    if is_linked(plan, position, spot, is_backward)
+    if is_linked(plan.level.value, position, spot, is_backward)
         and plan.room_numbers.get(spot) is some(room)
         and plan.room_numbers.get(other) == room {
-      is_linked(plan, position, other, is_backward)
+      is_linked(plan.level.value, position, other, is_backward)
     }
   } by {
     // A stroll to or from one tile of the room can be carried on across it.
@@ -239,10 +231,10 @@ proof fn whole_room_is_linked(plan: FloorPlan, position: Position, spot: Spot, i
 proof fn link_goes_on(plan: FloorPlan, position: Position, doorway: Doorway, is_backward: Bool) {
   require is_doorway(plan.room_numbers, doorway)
     and lets_through(plan, position, doorway, is_backward)
-  require is_linked(plan, position, doorway.from, is_backward)
+  require is_linked(plan.level.value, position, doorway.from, is_backward)
   claim every spot: Spot {
     if plan.room_numbers.get(spot) == doorway.to_room {
-      is_linked(plan, position, spot, is_backward)
+      is_linked(plan.level.value, position, spot, is_backward)
     }
   }
 
@@ -298,7 +290,7 @@ proof fn flood_follows_a_stroll(
 proof fn flood_misses_nothing(plan: FloorPlan, position: Position, has: [Bool], is_backward: Bool) {
   require has_settled(plan, position, has, is_backward) and is_wet(plan, has, position.spot)
   claim every spot: Spot {
-    if is_linked(plan, position, spot, is_backward) { is_wet(plan, has, spot) }
+    if is_linked(plan.level.value, position, spot, is_backward) { is_wet(plan, has, spot) }
   } by {
     prove every route: AnyRoute {
       if is_backward and stroll(plan.level.value, position.at(spot), route.moves) == position {

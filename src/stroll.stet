@@ -46,6 +46,15 @@ pub spec fn share_region(level: Level, one: Position, other: Position) -> Bool {
   can_stroll(level, one, other) and can_stroll(level, other, one)
 }
 
+// She can stroll to `spot`, or if `is_backward`, from there to where she is.
+pub spec fn is_linked(level: Level, position: Position, spot: Spot, is_backward: Bool) -> Bool {
+  if is_backward {
+    can_stroll(level, position.at(spot), position)
+  } else {
+    can_stroll(level, position, position.at(spot))
+  }
+}
+
 // A shortest stroll to `goal`, which has to be in her region.
 pub fn stroll_to(level: Level, from: Position, goal: Spot) -> List<Direction> {
   proved require can_stroll(level, from, from.at(goal))
@@ -53,118 +62,211 @@ pub fn stroll_to(level: Level, from: Position, goal: Spot) -> List<Direction> {
   claim terminates
   claim replay(level, from, result) == from.at(goal)
 
-  // The search spreads from the goal, and notes the way back to it from each tile.
-  var spots = Set.of([goal]), ways_back: List<Direction> = [:up], done = 0
-  while not spots.has(from.spot) {
-    invariant are_ways_back(level, from, goal, spots, ways_back)
-    invariant have_spread(level, from, spots, done)
-    decreases Size.largest() - done
+  var search = Search.new(level, from.at(goal), is_backward: true)
+  search.route(from.spot)
+}
 
-    proof search_goes_on(level, from, goal, spots)
-    spot = spots.key_at(done)
-    for tried, move in Direction.all {
-      invariant are_ways_back(level, from, goal, spots, ways_back)
-      invariant done < spots.size
-        and spots.key_at(done) == spot
-        and have_spread(level, from, spots, done)
-      invariant every way: Direction {
-        if Int(way) < tried { has_spread(level, from, spots, spot, way) }
-      }
+// The move between a tile and the one with this number, which is nearer to the search's origin.
+data Link { move: Direction, nearer: Size }
 
-      next = spot.neighbor(move) else continue
-      back = move.opposite()
-      if is_open(level, from, next, back) and is_open(level, from, spot, back) and spots.add(next) {
-        ways_back.push(back)
-      }
-    }
+// Finds shortest strolls from one position, or if `is_backward`, to it. It spreads only as far as
+// it has to, and carries on from there for the next stroll, so it visits no tile twice.
+pub type Search {
+  pub readonly level: read Level,
+  pub readonly origin: Position,
+  pub readonly is_backward: Bool,
+  // The tiles, in the order that they were found, and each one's link. The origin's means nothing.
+  spots: Set<Spot>,
+  links: List<Link>,
+  done: Size = 0,
+}
+  claim are_links(@level, @origin, @is_backward, @spots, @links)
+  claim have_spread(@level, @origin, @is_backward, @spots, @done)
 
-    done += 1
+pub fn Search.new(level: Level, take origin: Position, is_backward: Bool = false) -> Search {
+  claim result.level == level and result.origin == old origin and result.is_backward == is_backward
+
+  spots = Set.of([origin.spot])
+  Search { level, origin, is_backward, spots, links: [Link { move: :up, nearer: 0 }] }
+}
+
+// A shortest stroll between the origin and `end`.
+pub fn Search.route(edit self, end: Spot) -> List<Direction> {
+  proved require is_linked(@level, @origin, end, @is_backward)
+  claim never panics
+  claim terminates
+  claim @level == old @level and @origin == old @origin and @is_backward == old @is_backward
+  claim if @is_backward {
+    replay(@level, @origin.at(end), result) == @origin
+  } else {
+    replay(@level, @origin, result) == @origin.at(end)
   }
 
-  var route = List<Direction>(), spot = from.spot
-  while spot != goal {
-    invariant replay(level, from, route) == from.at(spot)
-    invariant spots.has(spot)
-    decreases spots.position(spot) else 0
+  var route = List<Direction>(), at = @spread_to(end)
+  while at > 0 {
+    invariant at < @spots.size
+      and if @is_backward {
+        replay(@level, @origin.at(end), route) == @origin.at(@spots.key_at(at))
+      } else {
+        replay(@level, @origin.at(@spots.key_at(at)), route.reversed()) == @origin.at(end)
+      }
 
-    move = ways_back[spots.position(spot) else panic("the way back has been searched")]
-    proof replay_of_two(level, from, route, [move])
-    route.push(move)
-    spot = spot.neighbor(move) else panic("the way back stays on the map")
+    decreases at
+
+    link = @links[at]
+    proof replay_of_two(@level, @origin.at(end), route, [link.move])
+    proof replay_of_two(
+      @level,
+      @origin.at(@spots.key_at(link.nearer)),
+      [link.move],
+      route.reversed(),
+    )
+    proof reversed_join(route, [link.move])
+    route.push(link.move)
+    at = link.nearer
   }
 
+  if not @is_backward { route.reverse() }
   route
 }
 
-spec fn are_ways_back(
-  level: Level,
-  from: Position,
-  goal: Spot,
-  spots: Set<Spot>,
-  moves: [Direction],
-) -> Bool {
-  1 <= spots.size == moves.size and spots.key_at(0) == goal and every at in 1..spots.size {
-    stroll_step(level, from.at(spots.key_at(at)), moves[at]) is some(next)
-      and spots.position(next.spot) is some(nearer)
-      and nearer < at
+// Returns the number of that tile.
+fn Search.spread_to(edit self, end: Spot) -> Size {
+  proved require is_linked(@level, @origin, end, @is_backward)
+  claim never panics
+  claim terminates
+  claim @level == old @level and @origin == old @origin and @is_backward == old @is_backward
+  claim result < @spots.size and @spots.key_at(result) == end
+
+  loop {
+    invariant are_links(@level, @origin, @is_backward, @spots, @links)
+    invariant have_spread(@level, @origin, @is_backward, @spots, @done)
+    decreases Size.largest() - @done
+
+    if @spots.position(end) is some(number) { return number }
+    proof search_goes_on(@level, @origin, @is_backward, @spots, end)
+    spot = @spots.key_at(@done)
+    for tried, side in Direction.all {
+      invariant are_links(@level, @origin, @is_backward, @spots, @links)
+      invariant @done < @spots.size
+        and @spots.key_at(@done) == spot
+        and have_spread(@level, @origin, @is_backward, @spots, @done)
+      invariant every way: Direction {
+        if Int(way) < tried { has_spread(@level, @origin, @is_backward, @spots, spot, way) }
+      }
+
+      next = spot.neighbor(side) else continue
+      move = if @is_backward { side.opposite() } else { side }
+      if is_open(@level, @origin, next, move)
+          and is_open(@level, @origin, spot, move)
+          and @spots.add(next) {
+        @links.push(Link { move, nearer: @done })
+      }
+    }
+
+    @done += 1
   }
 }
 
-// If she can stroll to `spot` from its neighbor on this side, that has been found too.
+spec fn are_links(
+  level: Level,
+  origin: Position,
+  is_backward: Bool,
+  spots: Set<Spot>,
+  links: [Link],
+) -> Bool {
+  1 <= spots.size == links.size and spots.key_at(0) == origin.spot and every at in 1..spots.size {
+    link = links[at]
+    link.nearer < at
+      and if is_backward {
+        stroll_step(level, origin.at(spots.key_at(at)), link.move)
+          == origin.at(spots.key_at(link.nearer))
+      } else {
+        stroll_step(level, origin.at(spots.key_at(link.nearer)), link.move)
+          == origin.at(spots.key_at(at))
+      }
+  }
+}
+
+// If the search can pass from `spot` to its neighbor on this side, that has been found too.
 spec fn has_spread(
   level: Level,
-  from: Position,
+  origin: Position,
+  is_backward: Bool,
   spots: Set<Spot>,
   spot: Spot,
   side: Direction,
 ) -> Bool {
+  move = if is_backward { side.opposite() } else { side }
   if spot.neighbor(side) is some(next)
-      and is_open(level, from, next, side.opposite())
-      and is_open(level, from, spot, side.opposite()) {
+      and is_open(level, origin, next, move)
+      and is_open(level, origin, spot, move) {
     spots.has(next)
   }
 }
 
-spec fn have_spread(level: Level, from: Position, spots: Set<Spot>, done: Int) -> Bool {
+spec fn have_spread(
+  level: Level,
+  origin: Position,
+  is_backward: Bool,
+  spots: Set<Spot>,
+  done: Int,
+) -> Bool {
   done <= spots.size and every at in 0..done {
-    every side: Direction { has_spread(level, from, spots, spots.key_at(at), side) }
+    every side: Direction {
+      has_spread(level, origin, is_backward, spots, spots.key_at(at), side)
+    }
   }
 }
 
 proof fn search_follows_a_stroll(
   level: Level,
-  from: Position,
+  origin: Position,
+  is_backward: Bool,
   spots: Set<Spot>,
   spot: Spot,
   route: [Direction],
 ) {
-  require have_spread(level, from, spots, spots.size)
-  claim if stroll(level, from.at(spot), route) is some(end) and spots.has(end.spot) {
-    spots.has(spot)
+  require have_spread(level, origin, is_backward, spots, spots.size)
+  claim if stroll(level, origin.at(spot), route) is some(end) {
+    if is_backward {
+      spots.has(spot) or not spots.has(end.spot)
+    } else {
+      spots.has(end.spot) or not spots.has(spot)
+    }
   }
 
   decreases route.size
 
-  if route.size > 0 and stroll_step(level, from.at(spot), route[0]) is some(next) {
-    search_follows_a_stroll(level, from, spots, next.spot, route[1..])
-    if spots.position(next.spot) is some(at) {
-      prove has_spread(level, from, spots, spots.key_at(at), route[0].opposite())
+  if route.size > 0 and stroll_step(level, origin.at(spot), route[0]) is some(next) {
+    search_follows_a_stroll(level, origin, is_backward, spots, next.spot, route[1..])
+    side = if is_backward { route[0].opposite() } else { route[0] }
+    if spots.position(if is_backward { next.spot } else { spot }) is some(at) {
+      prove has_spread(level, origin, is_backward, spots, spots.key_at(at), side)
     }
   }
 }
 
-// The search can't run out of tiles before it reaches her.
-proof fn search_goes_on(level: Level, from: Position, goal: Spot, spots: Set<Spot>) {
-  require can_stroll(level, from, from.at(goal)) and spots.has(goal)
-  claim if have_spread(level, from, spots, spots.size) { spots.has(from.spot) }
+// The search can't run out of tiles before it reaches `end`.
+proof fn search_goes_on(
+  level: Level,
+  origin: Position,
+  is_backward: Bool,
+  spots: Set<Spot>,
+  end: Spot,
+) {
+  require is_linked(level, origin, end, is_backward) and spots.has(origin.spot)
+  claim if have_spread(level, origin, is_backward, spots, spots.size) { spots.has(end) }
 
+  (first, last) = if is_backward { (end, origin.spot) } else { (origin.spot, end) }
+  prove can_stroll(level, origin.at(first), origin.at(last))
   prove every route: AnyRoute {
-    if have_spread(level, from, spots, spots.size)
-        and stroll(level, from, route.moves) == from.at(goal) {
-      spots.has(from.spot)
+    if have_spread(level, origin, is_backward, spots, spots.size)
+        and stroll(level, origin.at(first), route.moves) == origin.at(last) {
+      spots.has(end)
     }
   } by {
-    search_follows_a_stroll(level, from, spots, from.spot, route.moves)
+    search_follows_a_stroll(level, origin, is_backward, spots, first, route.moves)
   }
 }
 
