@@ -29,7 +29,7 @@ test "its regions are the plain model's, and each passage has a route" (seed: u6
   for to, passages in atlas.entrances {
     for index, passage in passages {
       doorway = atlas.plan.doorways[passage.doorway]
-      route = atlas.route_to(passage.from, doorway.from) + [doorway.move]
+      route = atlas.route_to(atlas.stop_before(passage)) + [doorway.move]
       game = start.after_route(route) else panic("the route has an illegal move")
       expect atlas.locate(position_after(atlas.level(), route)) == to
       if to > 0 and index == 0 { games.append(game.region()) }

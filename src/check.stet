@@ -1,7 +1,8 @@
 // Checks a whole level for traps, and for things that no walk reaches. The work is done a little at
 // a time, so that the screen can answer keys meanwhile.
 import ./atlas {
-  Atlas, Passage, complete_atlas_misses_nothing, covers, move_is_charted, regions_are_reachable,
+  Atlas, Legs, Passage, complete_atlas_misses_nothing, covers, move_is_charted,
+  regions_are_reachable,
 }
 import ./judge { Judge, verdict_is_true }
 import ./level { Direction, Level, Spot }
@@ -208,8 +209,18 @@ pub fn Check.route_to_exit(self, from: Position) -> List<Direction>? {
   @judge.route_to_exit(from)
 }
 
+pub spec fn Check.are_legs(self, legs: Legs) -> Bool { @judge.atlas.are_legs(legs) }
+
+// The legs of all the traps' routes, which are far quicker to find together than one by one.
+pub fn Check.legs(self) -> Legs {
+  claim @are_legs(result)
+
+  @judge.atlas.legs_to(@springs.map(passage => @judge.atlas.stop_before(passage)))
+}
+
 // A route from the start into the finding that has this number, or none unless that's a trap.
-pub fn Check.route_into(self, number: Size) -> List<Direction>? {
+pub fn Check.route_into(self, number: Size, known: Legs = Map()) -> List<Direction>? {
+  proved require @are_legs(known)
   claim (result is not none) == (@findings.get(number) is some(:trap(_, _)))
   claim if result is some(route) and @findings.get(number) is some(:trap(spot, move)) {
     ends_by_spoiling(@level(), Position.start(@level()), route)
@@ -219,7 +230,7 @@ pub fn Check.route_into(self, number: Size) -> List<Direction>? {
 
   passage = try @springs.get(number)
   doorway = @judge.atlas.plan.doorways[passage.doorway]
-  approach = @judge.atlas.route_to(passage.from, doorway.from)
+  approach = @judge.atlas.route_to(@judge.atlas.stop_before(passage), known)
   proof spring_is_real(@judge, passage)
   proof replay_of_two(@level(), Position.start(@level()), approach, [doorway.move])
   prove (approach + [doorway.move])[..approach.size] == approach
