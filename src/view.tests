@@ -590,6 +590,19 @@ test "after a complete check, x and the exit's distance agree with the plain mod
   }
 }
 
+// Eleven rows of 13 tiles, which are joined at alternate ends.
+const zigzag =
+  "@{"............\n############.\n.............\n.############\n.".repeat(5)}...........*"
+
+test "a long route is cut between whole runs" {
+  var screen = Screen.new(zigzag)
+  screen.session.resize((each(60..=90), 24))
+  text = screen.press("x")
+  expect text.contains("152 steps") and offered_route(text).starts_with("→×12 ↓×2 ←×12 ↓×2")
+  runs = offered_route(text).strip_suffix("…") else panic("it doesn't end with …")
+  expect runs.words().all(run => run is "→×12" | "←×12" | "↓×2")
+}
+
 test "? shows the keys and the tiles" {
   var screen = Screen.new("@*")
   expect screen.press("?").contains(each("rewind to before it was spoiled", "switches, which flip"))
