@@ -603,6 +603,48 @@ test "a long route is cut between whole runs" {
   expect runs.words().all(run => run is "→×12" | "←×12" | "↓×2")
 }
 
+// A corridor that goes right by each of these lengths, and down two tiles after each.
+fn staircase(lengths: [Size], behind_start: Str, end: Str) -> Text {
+  var text = "{behind_start}@", column = 1
+  for index, length in lengths {
+    column += length
+    indent = " ".repeat(column)
+    text.add("{".".repeat(length)}\n{indent}.\n{indent}")
+    text.add(if index == lengths.size - 1 { end } else { "." })
+  }
+
+  text
+}
+
+test "whatever is shown of a route is its first runs, whole, at any size" (seed: u64) {
+  var rng = random.new(seed)
+  lengths = List.filled_by(1 + rng.below(16), _ => Size([1, 2, 12, 105][rng.below(4)]))
+  runs = lengths.map(length => if length == 1 { "→ ↓×2" } else { "→×{length} ↓×2" }).join(" ")
+  (keys, behind_start, end) = [("x", "#", "*"), ("d", "*", "v"), ("c\r", "*", "v")][rng.below(3)]
+  var screen = Screen.new(staircase(lengths, behind_start, end), budget: 10_000)
+  screen.press(keys)
+
+  // A refused move adds a notice above the route, and the help may cover it.
+  distraction = ["", "k", "?"][rng.below(3)]
+  screen.press(distraction)
+  for _ in 0..10 {
+    (columns, rows) = (rng.below(130), rng.below(26))
+    screen.session.resize((columns, rows))
+    line = screen.render().lines().first_where(text => text.starts_with(" →")) else {
+      expect columns < 40 or rows < if distraction == "?" { 20 } else { 5 }
+      continue
+    }
+
+    shown = line.trim()
+    if 1 + runs.char_count() < columns {
+      expect shown == runs
+    } else {
+      expect shown.strip_suffix(" …") is some(whole) and runs.starts_with("{whole} ")
+      expect shown.char_count() > columns - " →×105 ".char_count() - 2
+    }
+  }
+}
+
 test "? shows the keys and the tiles" {
   var screen = Screen.new("@*")
   expect screen.press("?").contains(each("rewind to before it was spoiled", "switches, which flip"))
