@@ -23,6 +23,7 @@ The program follows these readings until the owner says otherwise.
 15. After a complete check, if the lamp says attainable, `x` finds a route to an exit and "Exit" gives its distance, whatever the walking budget.
 16. Keeping a draft never changes a file that's already there.
 17. No key raises the walking budget above 12,800,000, or the check's above 8,000,000. A refused `+` changes no budget, verdict or route.
+18. Every run that's shown of a route has its true count. A route that doesn't fit is cut between whole runs, and ends with `…`.
 
 ## Other rules that a user would notice
 - A position is where the player stands, together with the state of the keys, doors and switches. A dead end is any position from which the exit can't be reached, even if there's still room to walk.
@@ -37,6 +38,7 @@ The program follows these readings until the owner says otherwise.
 - If the position before the first hopeless step is unknown, a rewind lands there, and says that the level may have been spoiled earlier.
 - Changing the budget keeps every attainable or hopeless verdict, and forgets the unknown ones.
 - Straying from a route plans a new one, except that it dismisses a trap's. Undo, rewind, restart, an edit or a new walking budget dismisses any route.
+- On a screen of fewer than 19 rows, the route's line is hidden while the help is open, since the help could cover part of a count.
 - A route's marks on the map stop where it first crosses itself, and more appear as she follows it.
 - Any change to the file counts as an edit, even one to a comment. It's noticed within a quarter of a second, and a key that's pressed meanwhile acts on the old level.
 - A level that can't be read at the start is an error, with exit code 1. Later, that only turns the lamp off.

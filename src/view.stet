@@ -47,7 +47,7 @@ pub fn show(edit app: App, save: fn(edit App), replace_edit: fn(edit App)) {
 
   var selected = app.selected
   match app.stage {
-    :walking(walk) => selected = walking_screen(app, walk)
+    :walking(walk) => ui.with_size((_, rows) => { selected = walking_screen(app, walk, rows) })
     :no_level(problem, _) => problem_screen(app, problem)
   }
 
@@ -67,7 +67,7 @@ pub fn show(edit app: App, save: fn(edit App), replace_edit: fn(edit App)) {
 }
 
 // Returns the number of the finding that's selected now.
-fn walking_screen(app: App, walk: Walk) -> Size {
+fn walking_screen(app: App, walk: Walk, rows: Size) -> Size {
   var selected = app.selected
   ui.row(height: :fill, () => {
     ui.column(width: :fill, () => {
@@ -82,7 +82,8 @@ fn walking_screen(app: App, walk: Walk) -> Size {
     })
   })
 
-  status(app.notice, () => walk_status(walk, app.is_list_open))
+  shows_route = not app.shows_help or rows >= rows_for_help_and_route
+  status(app.notice, () => walk_status(walk, app.is_list_open, shows_route))
   key_line(
     if app.is_list_open {
       "↑↓ select  Enter route  + - check budget  Esc close  ? help  q quit"
@@ -103,6 +104,9 @@ fn problem_screen(app: App, problem: Str) {
   status(app.notice, () => {})
   key_line("e edit  ? help  q quit")
 }
+
+// With fewer, the help could cover part of a run's count.
+const rows_for_help_and_route = 19
 
 fn help_dialog(edit app: App) {
   ui.dialog("help", "Help", width: :fixed(78), () => {
@@ -132,7 +136,7 @@ fn help_dialog(edit app: App) {
   })
 }
 
-fn walk_status(walk: Walk, is_list_open: Bool) {
+fn walk_status(walk: Walk, is_list_open: Bool, shows_route: Bool) {
   // This would offer + for the walking budget, but the list has that key.
   if is_list_open and walk.lamp() == :unknown and wording.guidance(walk) is none { return }
 
@@ -141,7 +145,10 @@ fn walk_status(walk: Walk, is_list_open: Bool) {
   if route.is_empty() { return ui.text(message) }
 
   ui.label(message)
-  ui.label(wording.arrows(route), style: board.route_style)
+  if not shows_route { return }
+  ui.with_size(height: :fixed(1), (columns, _) => {
+    ui.label(wording.arrows_within(route, columns), style: board.route_style)
+  })
 }
 
 fn map_panel(app: App, walk: Walk) {

@@ -625,13 +625,13 @@ test "whatever is shown of a route is its first runs, whole, at any size" (seed:
   screen.press(keys)
 
   // A refused move adds a notice above the route, and the help may cover it.
-  distraction = ["", "k", "?"][rng.below(3)]
+  (distraction, rows_needed) = [("", 5), ("k", 6), ("?", 19)][rng.below(3)]
   screen.press(distraction)
   for _ in 0..10 {
     (columns, rows) = (rng.below(130), rng.below(26))
     screen.session.resize((columns, rows))
     line = screen.render().lines().first_where(text => text.starts_with(" →")) else {
-      expect columns < 40 or rows < if distraction == "?" { 20 } else { 5 }
+      expect columns < 40 or rows < rows_needed
       continue
     }
 

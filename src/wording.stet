@@ -117,6 +117,20 @@ pub fn arrows(route: [Direction]) -> Text {
     .join(" ")
 }
 
+// As many whole runs as fit, and then "…" if there are more.
+pub fn arrows_within(route: [Direction], columns: Size) -> Text {
+  whole = arrows(route)
+  if whole.char_count() <= columns { return whole }
+
+  var shown = ""
+  for run in whole.words() {
+    if "{shown}{run} …".char_count() > columns { break }
+    shown.add("{run} ")
+  }
+
+  "{shown}…"
+}
+
 table goal_name(goal: Goal) -> Str {
   :exit     => "the exit"
   :dead_end => "a dead end"
