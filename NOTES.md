@@ -3,7 +3,7 @@
 ## Open questions about the spec
 The program follows these readings until the owner says otherwise.
 
-- **After a complete check, may `x` and "Exit" still wait for the walking search?** Yes, since their answers have to be as before wherever that search finds an exit. With a budget in the millions, the wait is seconds. They could show the check's route at once, and replace it if a shorter one turns up.
+- **Does Ctrl-R answer a question that hasn't been drawn yet, as when it arrives together with Ctrl-S?** Yes. The question stands from the moment that Ctrl-S asks it, and no slip of one key can both ask and answer. Ctrl-R could instead be ignored until the question has been on the screen.
 
 ## Rules that must always hold
 1. The lamp says hopeless only if no sequence of moves reaches the exit from there.
@@ -52,6 +52,7 @@ The program follows these readings until the owner says otherwise.
 - An incomplete check tells the lamp nothing, and offers no route to the exit.
 - She can walk while the check's list is open. The list takes only up and down (with `k` and `j`), Enter, Esc, `+` and `-`.
 - The check's route to the exit is used only where the walking budget runs out first. It's never called the shortest, and "Exit" gives its length as "within" so many steps.
+- After a complete check, `x` and "Exit" still wait for the walking search, which takes seconds with a budget in the millions.
 - If `x` is still saying that the budget ran out when a check completes, the route takes that message's place.
 - A route that she's following stays as it is, even once "Exit" knows of a shorter one. Pressing `x` again offers that one.
 - A check that Esc stopped begins again at the next `c`.
