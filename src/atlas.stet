@@ -334,7 +334,6 @@ proof fn entry_leads_to_stop(atlas: Atlas, stop: Stop) {
   claim entry.at(stop.spot) == home.at(stop.spot)
   claim share_region(atlas.level(), entry, home.at(stop.spot))
 
-  stroll_is_a_walk(atlas.level(), home, entry)
   regions_join(atlas.level(), entry, home, home.at(stop.spot))
 }
 
