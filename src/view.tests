@@ -630,12 +630,15 @@ test "whatever is shown of a route is its first runs, whole, at any size" (seed:
   for _ in 0..10 {
     (columns, rows) = (rng.below(130), rng.below(26))
     screen.session.resize((columns, rows))
-    line = screen.render().lines().first_where(text => text.starts_with(" →")) else {
+    frame = screen.render()
+    row = frame.lines().find_where(line => line.starts_with(" →")) else {
       expect columns < 40 or rows < rows_needed
       continue
     }
 
-    shown = line.trim()
+    // On the last row, the margin has a … of its own, for the line of keys that has no room.
+    margin = if row == rows - 1 { "…" } else { "" }
+    shown = frame.lines()[row].strip_suffix(margin)?.trim() else panic("the margin is blank")
     if 1 + runs.char_count() < columns {
       expect shown == runs
     } else {
