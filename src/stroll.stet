@@ -66,28 +66,28 @@ pub fn stroll_to(level: Level, from: Position, goal: Spot) -> List<Direction> {
   search.route(from.spot)
 }
 
-// The move between a tile and the one with this number, which is nearer to the search's origin.
-data Link { move: Direction, nearer: Size }
-
 // Finds shortest strolls from one position, or if `is_backward`, to it. It spreads only as far as
 // it has to, and carries on from there for the next stroll, so it visits no tile twice.
 pub type Search {
   pub readonly level: read Level,
   pub readonly origin: Position,
   pub readonly is_backward: Bool,
-  // The tiles, in the order that they were found, and each one's link. The origin's means nothing.
+  // The tiles, in the order that they were found.
   spots: Set<Spot>,
-  links: List<Link>,
+  // For each but the origin, the number of the tile that it was found from, and the move between
+  // them. One list of pairs would be nearly twice the size, and slower.
+  nearer: List<Size> = [0],
+  moves: List<Direction> = [:up],
   done: Size = 0,
 }
-  claim are_links(@level, @origin, @is_backward, @spots, @links)
+  claim are_links(@level, @origin, @is_backward, @spots, @nearer, @moves)
   claim have_spread(@level, @origin, @is_backward, @spots, @done)
 
 pub fn Search.new(level: Level, take origin: Position, is_backward: Bool = false) -> Search {
   claim result.level == level and result.origin == old origin and result.is_backward == is_backward
 
   spots = Set.of([origin.spot])
-  Search { level, origin, is_backward, spots, links: [Link { move: :up, nearer: 0 }] }
+  Search { level, origin, is_backward, spots }
 }
 
 // A shortest stroll between the origin and `end`.
@@ -113,17 +113,12 @@ pub fn Search.route(edit self, end: Spot) -> List<Direction> {
 
     decreases at
 
-    link = @links[at]
-    proof replay_of_two(@level, @origin.at(end), route, [link.move])
-    proof replay_of_two(
-      @level,
-      @origin.at(@spots.key_at(link.nearer)),
-      [link.move],
-      route.reversed(),
-    )
-    proof reversed_join(route, [link.move])
-    route.push(link.move)
-    at = link.nearer
+    (move, next) = (@moves[at], @nearer[at])
+    proof replay_of_two(@level, @origin.at(end), route, [move])
+    proof replay_of_two(@level, @origin.at(@spots.key_at(next)), [move], route.reversed())
+    proof reversed_join(route, [move])
+    route.push(move)
+    at = next
   }
 
   if not @is_backward { route.reverse() }
@@ -139,7 +134,7 @@ fn Search.spread_to(edit self, end: Spot) -> Size {
   claim result < @spots.size and @spots.key_at(result) == end
 
   loop {
-    invariant are_links(@level, @origin, @is_backward, @spots, @links)
+    invariant are_links(@level, @origin, @is_backward, @spots, @nearer, @moves)
     invariant have_spread(@level, @origin, @is_backward, @spots, @done)
     decreases Size.largest() - @done
 
@@ -147,7 +142,7 @@ fn Search.spread_to(edit self, end: Spot) -> Size {
     proof search_goes_on(@level, @origin, @is_backward, @spots, end)
     spot = @spots.key_at(@done)
     for tried, side in Direction.all {
-      invariant are_links(@level, @origin, @is_backward, @spots, @links)
+      invariant are_links(@level, @origin, @is_backward, @spots, @nearer, @moves)
       invariant @done < @spots.size
         and @spots.key_at(@done) == spot
         and have_spread(@level, @origin, @is_backward, @spots, @done)
@@ -160,7 +155,8 @@ fn Search.spread_to(edit self, end: Spot) -> Size {
       if is_open(@level, @origin, next, move)
           and is_open(@level, @origin, spot, move)
           and @spots.add(next) {
-        @links.push(Link { move, nearer: @done })
+        @nearer.push(@done)
+        @moves.push(move)
       }
     }
 
@@ -173,19 +169,22 @@ spec fn are_links(
   origin: Position,
   is_backward: Bool,
   spots: Set<Spot>,
-  links: [Link],
+  nearer: [Size],
+  moves: [Direction],
 ) -> Bool {
-  1 <= spots.size == links.size and spots.key_at(0) == origin.spot and every at in 1..spots.size {
-    link = links[at]
-    link.nearer < at
-      and if is_backward {
-        stroll_step(level, origin.at(spots.key_at(at)), link.move)
-          == origin.at(spots.key_at(link.nearer))
-      } else {
-        stroll_step(level, origin.at(spots.key_at(link.nearer)), link.move)
-          == origin.at(spots.key_at(at))
-      }
-  }
+  1 <= spots.size == nearer.size
+    and moves.size == spots.size
+    and spots.key_at(0) == origin.spot
+    and every at in 1..spots.size {
+      nearer[at] < at
+        and if is_backward {
+          stroll_step(level, origin.at(spots.key_at(at)), moves[at])
+            == origin.at(spots.key_at(nearer[at]))
+        } else {
+          stroll_step(level, origin.at(spots.key_at(nearer[at])), moves[at])
+            == origin.at(spots.key_at(at))
+        }
+    }
 }
 
 // If the search can pass from `spot` to its neighbor on this side, that has been found too.
