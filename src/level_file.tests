@@ -60,6 +60,12 @@ test "Ctrl-R does nothing unless she's been asked, and an ordinary save asks not
   expect desk.press(ctrl_s).contains("u undo") and Fs.files["level.txt"] == "@a*\n"
 }
 
+test "Ctrl-R answers even if it arrives together with Ctrl-S" {
+  var desk = Desk.new("@.*\n", typed: "a")
+  edit_elsewhere("@..*\n")
+  expect desk.press("{ctrl_s}{ctrl_r}").contains("u undo") and Fs.files["level.txt"] == "@a*\n"
+}
+
 test "a file that appears withdraws the question, even if it isn't valid text" {
   var desk = Desk.new("@.*\n", typed: "a")
   io.remove("level.txt")

@@ -70,6 +70,13 @@ test "a budget has to be positive" {
   expect main() == 2
 }
 
+test "-b sets the walking budget" {
+  run_as_written()
+  Env.arguments = ["level.txt", "-b", "8"]
+  Stdin.after(1s, "q")
+  expect main() == 0 and last_screen().contains("Budget    8 ")
+}
+
 test "--check needs no terminal" {
   Terminal.attached = false
   Env.arguments = ["level.txt", "--check"]
@@ -155,6 +162,14 @@ test "an edit on the screen is saved, and the level is judged again" {
   Stdin.after(2s, "q")
   expect main() == 0 and Fs.files["level.txt"] == ".<@#*\n"
   expect last_screen().contains(each("verdicts were discarded", "HOPELESS"))
+}
+
+test "lines that are inserted, deleted and pasted are saved" {
+  run_as_written()
+  Fs.files["level.txt"] = copy "@.*\n###\n".bytes
+  Stdin.after(1s, "e\x0f; hi\r\r\x0b\x1b[200~.a\n.A\x1b[201~{ctrl_s}")
+  Stdin.after(2s, "q")
+  expect main() == 0 and Fs.files["level.txt"] == "; hi\n@.*\n.a\n.A\n"
 }
 
 test "a save asks before it replaces another program's edit" {

@@ -29,6 +29,11 @@ test "a trap is printed with its route" {
   expect Stdout.out == "Exit: attainable\nTrap: line 1, column 6, right: →×2\nComplete.\n"
 }
 
+test "of the equally short routes into a trap, it always prints the same one" {
+  expect run("@..\n...\n..v\n*.#", 100) == 3
+  expect Stdout.out == "Exit: attainable\nTrap: line 3, column 3, down: ↓ →×2 ↓\nComplete.\n"
+}
+
 test "a level that was never attainable has no traps" {
   expect run("; sealed\n@A*#a", 100) == 3
   expect Stdout.out == """

@@ -125,6 +125,27 @@ test "the sidebar shows the keys that she holds, and the steps that mattered" {
   expect not text.contains("4 →")
 }
 
+test "the steps say when she flips a switch, and when she leaves it" {
+  var screen = Screen.new(".1@(*")
+  expect screen.press("hhl").contains(
+    each("1 ← flipped switch 1", "2 ← left switch 1", "3 → flipped switch 1", "Exit      3 steps")
+  )
+}
+
+test "a level that's hopeless from its start has no step to rewind to" {
+  var screen = Screen.new("@.A*")
+  screen.wait()
+  expect screen.press("l")
+    .contains(each("HOPELESS", "The level can't be finished even from its start."))
+  expect screen.press("r").contains(each("No step is to blame.", "· @ A **"))
+}
+
+test "a dead end is only within so many steps while a nearer one may lie past the budget" {
+  var screen = Screen.new("####*\n##<.@>..........", budget: 8)
+  expect screen.wait().contains(each("Budget    8 ", "Dead end  within 2 steps"))
+  expect screen.press("+").contains("Dead end  1 step ")
+}
+
 const crypt: [u8] = embed "../levels/crypt.txt"
 const cloister: [u8] = embed "../levels/cloister.txt"
 const treasury: [u8] = embed "../levels/treasury.txt"
@@ -154,6 +175,13 @@ test "d shows the route into a dead end, and Space follows it to its end" {
     .contains(each("Shortest route to a dead end: 3 steps.", "\n ←×3", "· · <◆← ← @ **"))
   expect screen.press(" h").contains(each("ATTAINABLE", "dead end: 1 step."))
   expect screen.press("   ").contains(each("HOPELESS", "Spoiled by step 3", "· · @<· · · **"))
+}
+
+test "a route's marks stop where it crosses itself, and more appear as she follows it" {
+  var screen = Screen.new("a.@A*")
+  text = screen.press("x")
+  expect offered_route(text) == "←×2 →×4" and text.contains("a→← @ A **")
+  expect screen.press("  ").contains("@ → → A→*◆")
 }
 
 test "straying from a route plans a new one, and Esc dismisses it" {
@@ -341,6 +369,12 @@ test "up and down select a finding, and don't walk" {
   expect screen.app.stage is :walking(walk) and walk.moves.size == 2
 }
 
+test "End and Home select the last finding and the first" {
+  var screen = Screen.new("@*abc")
+  expect screen.press("c\x1b[F").contains("▸ Unreached: line 1, column 5: c")
+  expect screen.press("\x1b[H").contains("▸ Unreached: line 1, column 3: a")
+}
+
 test "the list scrolls" {
   var screen = Screen.new("@*{"a".repeat(40)}")
   expect not screen.press("c").contains("column 42")
@@ -409,6 +443,11 @@ test "Enter offers a trap's route from the start, and its last step is the one t
   for _ in 0..2 { expect screen.press(" ").contains("ATTAINABLE") }
   expect screen.press(" ").contains(each("HOPELESS", "Spoiled by step 3 (→ took a drop)."))
   expect screen.press("r").contains(each("ATTAINABLE", "step 3 (→ took a drop), which spoiled it"))
+}
+
+test "of the equally short routes into a trap, Enter offers the one that --check prints" {
+  var screen = Screen.new("@..\n...\n..v\n*.#")
+  expect offered_route(screen.press("c\r")) == "↓ →×2 ↓"
 }
 
 test "straying dismisses a trap's route, as do Esc and an edit, but a refused move doesn't" {
@@ -523,6 +562,11 @@ test "the check has no route from a hopeless position, and has one after a rewin
 test "the check's route flips a switch, and goes through its gate" {
   var screen = checked_screen("*)@1")
   expect offered_route(screen.press("x")) == "→ ←×3"
+}
+
+test "of the equally short ways across a room, the check's route always takes the same one" {
+  var screen = checked_screen("@..\n...\n..a\n##A\n##*")
+  expect offered_route(screen.press("x")) == "→ ↓×2 → ↓×2"
 }
 
 test "an incomplete check offers no route to the exit, even if it has found one" {
