@@ -3,10 +3,10 @@ import ./floor_plan { FloorPlan, room_is_in_one_region }
 import ./level { Direction, Level, Spot }
 import ./region { Region, home_is_unique, is_home, is_way_out, move_stays_or_leaves }
 import ./rules {
-  AnyRoute, Position, can_reach, is_reachable, replay, replay_of_two, start_is_reachable, step,
-  step_is_a_walk, walks_join,
+  AnyRoute, Position, can_reach, is_reachable, replay, start_is_reachable, step, step_is_a_walk,
+  walks_join,
 }
-import ./stroll { Search, can_stay, regions_join, share_region, stroll_is_a_walk }
+import ./stroll { can_stay, regions_join, share_region, stroll_is_a_walk }
 import ./survey { Budget }
 
 // A move out of the region that's numbered `from`. There are millions, so they're kept small.
@@ -209,132 +209,6 @@ pub fn Atlas.locate(self, position: Position) -> Size? {
   }
 
   @homes.position(home)
-}
-
-// Where a route from the start first stands in the region with this number.
-fn Atlas.entry(self, at: Size) -> Position {
-  require at < @homes.size
-  claim @holds(at, result)
-  claim if at > 0 {
-    pass(@plan, @homes.key_at(@entrances[at][0].from), @entrances[at][0].doorway) == result
-  } else {
-    result == Position.start(@level())
-  }
-
-  if at == 0 { return Position.start(@level()) }
-  passage = @entrances[at][0]
-  proof passage_arrives(@plan, @homes.key_at(passage.from), passage.doorway, @homes.key_at(at))
-  @homes.key_at(at).at(@plan.doorways[passage.doorway].to)
-}
-
-// A leg is the part of a route that crosses one region, from its entry to a stop.
-pub data Stop { region: Size, spot: Spot }
-pub type Legs = Map<Stop, List<Direction>>
-
-pub spec fn Atlas.has_stop(self, stop: Stop) -> Bool {
-  stop.region < @homes.size and covers(@plan, @homes.key_at(stop.region), stop.spot)
-}
-
-spec fn Atlas.is_leg(self, stop: Stop, leg: [Direction]) -> Bool {
-  stop.region < @homes.size
-    and replay(@level(), @entry(stop.region), leg) == @homes.key_at(stop.region).at(stop.spot)
-}
-
-pub spec fn Atlas.are_legs(self, legs: Legs) -> Bool {
-  every stop, leg in legs { @is_leg(stop, leg) }
-}
-
-// Where she stands just before she takes this passage.
-pub fn Atlas.stop_before(self, passage: Passage) -> Stop {
-  Stop { region: passage.from, spot: @plan.doorways[passage.doorway].from }
-}
-
-// All the legs of the routes to these goals. It searches each region once, however many of the
-// routes cross it.
-pub fn Atlas.legs_to(self, goals: [Stop]) -> Legs {
-  proved require every goal in goals { @has_stop(goal) }
-  claim @are_legs(result)
-
-  var stops = Set<Stop>()
-  for goal in goals {
-    invariant every known in stops { @has_stop(known) }
-
-    var stop = goal
-    while stops.add(stop) and stop.region > 0 {
-      invariant @has_stop(stop) and every known in stops { @has_stop(known) }
-
-      stop = @stop_before(@entrances[stop.region][0])
-    }
-  }
-
-  var legs: Legs = Map()
-  for region, its_stops in stops.keys().group_by(stop => stop.region) {
-    invariant @are_legs(legs)
-
-    prove every stop in its_stops { stops.has(stop) and stop.region == region }
-    var search = Search.new(@level(), @entry(region))
-    for stop in its_stops {
-      invariant @are_legs(legs)
-      invariant search.level == @level()
-        and search.origin == @entry(region)
-        and not search.is_backward
-
-      prove stops.has(stop) and stop.region == region
-      proof entry_leads_to_stop(self, stop)
-      legs[stop] = search.route(stop.spot)
-    }
-  }
-
-  legs
-}
-
-fn Atlas.leg_to(self, stop: Stop, known: Legs) -> List<Direction> {
-  proved require @has_stop(stop) and @are_legs(known)
-  claim @is_leg(stop, result)
-
-  if known.get(stop) is some(leg) { return leg }
-  proof entry_leads_to_stop(self, stop)
-  var search = Search.new(@level(), @entry(stop.region))
-  search.route(stop.spot)
-}
-
-// A route from the start to `goal`. It crosses each region once, by a shortest stroll, so it
-// repeats no position. It's the same whichever legs are `known`.
-pub fn Atlas.route_to(self, goal: Stop, known: Legs = Map()) -> List<Direction> {
-  proved require @has_stop(goal) and @are_legs(known)
-  claim replay(@level(), Position.start(@level()), result)
-    == @homes.key_at(goal.region).at(goal.spot)
-
-  // Each region knows only the way into it, so the route is built backward.
-  var backward = @leg_to(goal, known).reversed(), at = goal.region
-  while at > 0 {
-    invariant at < @homes.size
-    invariant replay(@level(), @entry(at), backward.reversed())
-      == @homes.key_at(goal.region).at(goal.spot)
-
-    passage = @entrances[at][0]
-    stop = @stop_before(passage)
-    move = @plan.doorways[passage.doorway].move
-    leg = @leg_to(stop, known)
-    proof replay_of_two(@level(), @entry(stop.region), leg, [move])
-    proof replay_of_two(@level(), @entry(stop.region), leg + [move], backward.reversed())
-    proof reversed_join(backward, (leg + [move]).reversed())
-    backward.append((leg + [move]).reversed())
-    at = stop.region
-  }
-
-  backward.reversed()
-}
-
-proof fn entry_leads_to_stop(atlas: Atlas, stop: Stop) {
-  require atlas.has_stop(stop)
-
-  spec entry = atlas.entry(stop.region)
-  spec home = atlas.homes.key_at(stop.region)
-  claim entry.at(stop.spot) == home.at(stop.spot)
-  claim share_region(atlas.level(), entry, home.at(stop.spot))
-
-  regions_join(atlas.level(), entry, home, home.at(stop.spot))
 }
 
 // All the doorways from one region into one room lead to one region.

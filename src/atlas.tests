@@ -1,5 +1,6 @@
 import ./helpers { finished_atlas, position_after }
 import ./model { Game, random_level }
+import ./routes { Routes }
 
 test "a room counts once, however large it is" {
   expect finished_atlas("@.......\n........\n.......*").homes.size == 2
@@ -28,8 +29,7 @@ test "its regions are the plain model's, and each passage has a route" (seed: u6
   var games = start.region()
   for to, passages in atlas.entrances {
     for index, passage in passages {
-      doorway = atlas.plan.doorways[passage.doorway]
-      route = atlas.route_to(atlas.stop_before(passage)) + [doorway.move]
+      route = Routes.new(atlas, [passage]).get(0) else panic("a goal has a route")
       game = start.after_route(route) else panic("the route has an illegal move")
       expect atlas.locate(position_after(atlas.level(), route)) == to
       if to > 0 and index == 0 { games.append(game.region()) }

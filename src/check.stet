@@ -1,11 +1,11 @@
 // Checks a whole level for traps, and for things that no walk reaches. The work is done a little at
 // a time, so that the screen can answer keys meanwhile.
 import ./atlas {
-  Atlas, Legs, Passage, complete_atlas_misses_nothing, covers, move_is_charted,
-  regions_are_reachable,
+  Atlas, Passage, complete_atlas_misses_nothing, covers, move_is_charted, regions_are_reachable,
 }
 import ./judge { Judge, verdict_is_true }
 import ./level { Direction, Level, Spot }
+import ./routes { Routes, goes_through }
 import ./rules {
   Position, ends_by_spoiling, is_hopeless, is_reachable, leads_to_exit, replay, replay_of_two,
   spoils, step,
@@ -209,32 +209,36 @@ pub fn Check.route_to_exit(self, from: Position) -> List<Direction>? {
   @judge.route_to_exit(from)
 }
 
-pub spec fn Check.are_legs(self, legs: Legs) -> Bool { @judge.atlas.are_legs(legs) }
-
-// The legs of all the traps' routes, which are far quicker to find together than one by one.
-pub fn Check.legs(self) -> Legs {
-  claim @are_legs(result)
-
-  @judge.atlas.legs_to(@springs.map(passage => @judge.atlas.stop_before(passage)))
+// There's a route just if the finding with this number is a trap. It's legal from the start, and
+// its last step springs that trap.
+pub spec fn Check.is_route_into(self, number: Size, route: List<Direction>?) -> Bool {
+  (route is not none) == (@findings.get(number) is some(:trap(_, _)))
+    and if route is some(moves) and @findings.get(number) is some(:trap(spot, move)) {
+      ends_by_spoiling(@level(), Position.start(@level()), moves)
+        and moves.last() == move
+        and replay(@level(), Position.start(@level()), moves)?.spot == spot
+    }
 }
 
 // A route from the start into the finding that has this number, or none unless that's a trap.
-pub fn Check.route_into(self, number: Size, known: Legs = Map()) -> List<Direction>? {
-  proved require @are_legs(known)
-  claim (result is not none) == (@findings.get(number) is some(:trap(_, _)))
-  claim if result is some(route) and @findings.get(number) is some(:trap(spot, move)) {
-    ends_by_spoiling(@level(), Position.start(@level()), route)
-      and route.last() == move
-      and replay(@level(), Position.start(@level()), route)?.spot == spot
+pub fn Check.route_into(self, number: Size) -> List<Direction>? {
+  claim @is_route_into(number, result)
+
+  spring = try @springs.get(number)
+  route = Routes.new(@judge.atlas, [spring]).get(0)
+  proof route_springs_its_trap(self, number, route)
+  route
+}
+
+// The same routes for all the findings, by number. They're far quicker to find together.
+pub fn Check.trap_routes(self) -> Routes {
+  claim every number: Size {
+    if result.get(number) returns route { @is_route_into(number, route) }
+  } by {
+    if result.get(number) returns route { route_springs_its_trap(self, number, route) }
   }
 
-  passage = try @springs.get(number)
-  doorway = @judge.atlas.plan.doorways[passage.doorway]
-  approach = @judge.atlas.route_to(@judge.atlas.stop_before(passage), known)
-  proof spring_is_real(@judge, passage)
-  proof replay_of_two(@level(), Position.start(@level()), approach, [doorway.move])
-  prove (approach + [doorway.move])[..approach.size] == approach
-  approach + [doorway.move]
+  Routes.new(@judge.atlas, @springs)
 }
 
 spec fn are_springs(judge: Judge, firsts: [Passage?]) -> Bool {
@@ -270,6 +274,22 @@ proof fn spring_is_real(judge: Judge, passage: Passage) {
     }
   } by {
     if step(level, before, doorway.move) is some(after) { verdict_is_true(judge, to, after) }
+  }
+}
+
+proof fn route_springs_its_trap(check: Check, number: Size, route: List<Direction>?) {
+  require (route is not none) == (number < check.springs.size)
+  require if route is some(moves) {
+    goes_through(check.judge.atlas, check.springs[number], moves)
+  }
+
+  claim check.is_route_into(number, route)
+
+  if route is some(moves) and moves.last() is some(last) {
+    approach = moves[..moves.size - 1]
+    spring_is_real(check.judge, check.springs[number])
+    replay_of_two(check.level(), Position.start(check.level()), approach, [last])
+    prove approach + [last] == moves
   }
 }
 

@@ -85,7 +85,7 @@ fn expect_true_findings(text: Str) {
       route = check.route_into(number) else panic("a trap has a route")
       end = Game.new(text).spoiled_by(route) else panic("the route breaks a rule")
       expect spot_of(end) == spot and route.last() == move
-      expect check.route_into(number, check.legs()) == route
+      expect check.trap_routes().get(number) == route
     }
   }
 }

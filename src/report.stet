@@ -15,9 +15,9 @@ pub fn run(source: Str, budget: Budget) -> u8 {
 
   Console.print(wording.start_verdict(check))
   line_numbers = map_line_numbers(source)
-  legs = check.legs()
+  routes = check.trap_routes()
   for number, finding in check.findings {
-    route = check.route_into(number, legs).map(moves => ": {wording.arrows(moves)}") else ""
+    route = routes.get(number).map(moves => ": {wording.arrows(moves)}") else ""
     Console.print("{wording.finding(check.level(), line_numbers, finding)}{route}")
   }
 
