@@ -10,7 +10,8 @@ import ./rules {
   AnyRoute, Position, hope_flows_back, is_at_exit, is_hopeless, is_reachable, leads_to_exit, replay,
   replay_of_two, step,
 }
-import ./stroll { region_shares_a_fate, regions_join, stroll_is_a_walk, stroll_to }
+import ./stroll { region_shares_a_fate, regions_join, stroll_is_a_walk }
+import ./stroll_search { stroll_to }
 import ./survey { Budget, Verdict, is_true_of }
 
 // The doorway to take out of a region, and the region that it leads to, which is nearer an exit.

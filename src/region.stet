@@ -1,10 +1,10 @@
 // A region is the positions that she can stroll between both ways, so they all have the same
 // verdict.
 import ./floor_plan { Doorway, FloorPlan, is_doorway, room_is_in_one_region, rooms_have_a_doorway }
-import ./level { Direction, Spot }
+import ./level { Direction, Level, Spot }
 import ./rules { AnyRoute, Position, step }
 import ./stroll {
-  can_stay, can_take_a_step, is_linked, is_open, regions_join, share_region, stroll,
+  can_stay, can_stroll, can_take_a_step, is_open, regions_join, share_region, stroll,
   stroll_is_a_walk, stroll_step, strolls_join,
 }
 
@@ -14,6 +14,15 @@ data Rooms { numbers: List<Size>, has: List<Bool> }
 spec fn is_listed(numbers: [Size], has: [Bool], room_count: Int) -> Bool {
   has.size == room_count
     and every room: Size { numbers.has(room) == (room < has.size and has[room]) }
+}
+
+// She can stroll to `spot`, or if `is_backward`, from there to where she is.
+spec fn is_linked(level: Level, position: Position, spot: Spot, is_backward: Bool) -> Bool {
+  if is_backward {
+    can_stroll(level, position.at(spot), position)
+  } else {
+    can_stroll(level, position, position.at(spot))
+  }
 }
 
 // The rooms that she can stroll to, or if `is_backward`, those from which she could stroll here.

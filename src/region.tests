@@ -3,7 +3,7 @@ import ./helpers { moves, position_after }
 import ./level { Direction, Level, Spot }
 import ./model { Game, random_level }
 import ./rules { step }
-import ./stroll { stroll_to }
+import ./stroll_search { stroll_to }
 
 fn columns_around(text: Str, arrows: Str) -> List<Size> {
   plan = FloorPlan.new(Frozen.of(Level.parse(text)))

@@ -3,7 +3,8 @@
 import ./atlas { Atlas, Passage, covers, pass, passage_arrives }
 import ./level { Direction, Spot }
 import ./rules { Position, replay, replay_of_two }
-import ./stroll { Search, regions_join, share_region }
+import ./stroll { can_stroll, regions_join, share_region }
+import ./stroll_search { strolls_from }
 
 // Where she stands just before she leaves the region with this number.
 data Stop { region: Size, spot: Spot }
@@ -51,17 +52,20 @@ pub fn Routes.new(atlas: Atlas, goals: [Passage]) -> Routes {
   for region, stops in all_stops.group_by(stop => stop.region) {
     invariant every stop, leg in legs { is_leg(atlas, stop, leg) }
 
-    prove every stop in stops { all_stops.has(stop) and stop.region == region }
-    var search = Search.new(atlas.level(), entry(atlas, region))
-    for stop in stops {
-      invariant every known, leg in legs { is_leg(atlas, known, leg) }
-      invariant search.level == atlas.level()
-        and search.origin == entry(atlas, region)
-        and not search.is_backward
+    from = entry(atlas, region)
+    prove every stop in stops {
+      stop.region == region
+        and from.at(stop.spot) == atlas.homes.key_at(region).at(stop.spot)
+        and can_stroll(atlas.level(), from, from.at(stop.spot))
+    } by {
+      prove all_stops.has(stop)
+      entry_leads_to_stop(atlas, stop)
+    }
 
-      prove all_stops.has(stop) and stop.region == region
-      proof entry_leads_to_stop(atlas, stop)
-      legs[stop] = search.route(stop.spot)
+    for number, stroll in take strolls_from(atlas.level(), from, stops.map(stop => stop.spot)) {
+      invariant every stop, leg in legs { is_leg(atlas, stop, leg) }
+
+      legs[stops[number]] = stroll
     }
   }
 

@@ -13,9 +13,14 @@ test "a stroll takes a drop only the way that it points" {
 
 test "one search gives strolls to near and far tiles, in any order" {
   level = Level.parse("@<.\n.>.\n*")
-  var search = Search.new(level, Position.start(level))
-  expect search.route(Spot { column: 0, row: 1 }) == moves("v")
-  expect search.route(Spot { column: 1, row: 0 }) == moves("v>>^<")
-  expect search.route(Spot { column: 2, row: 1 }) == moves("v>>")
-  expect search.route(level.start) == []
+  goals = [(0, 1), (1, 0), (2, 1), (0, 0)].map(((column, row)) => Spot { column, row })
+  expect strolls_from(level, Position.start(level), goals)
+    == [moves("v"), moves("v>>^<"), moves("v>>"), []]
+}
+
+test "the two ends pick different strolls, of those that are equally short" {
+  level = Level.parse("@.\n..\n*")
+  goal = Spot { column: 1, row: 1 }
+  expect stroll_to(level, Position.start(level), goal) == moves(">v")
+  expect strolls_from(level, Position.start(level), [goal]) == [moves("v>")]
 }
