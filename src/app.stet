@@ -1,10 +1,10 @@
 // The state of the interface, and what the designer can do to it. There are no ports here.
+import ./budget { Adjustment, Budget, BudgetKind }
 import ./check { Finding }
 import ./editor { Editor }
 import ./guide { Goal }
 import ./level { Direction, Level, Spot, spot_in_source }
 import ./rules { obstacle, step }
-import ./survey { Budget }
 import ./walk { Walk }
 import ./wording
 
@@ -82,18 +82,7 @@ fn level_in(text: Str) -> Level? {
   Level.parse(text) catch _ { none }
 }
 
-pub const usual_check_budget = 2_000_000
-
-// As far as + goes. The command line can set more.
-const budget_limit = 12_800_000
-const check_budget_limit = 8_000_000
-
-pub fn App.new(
-  file_name: Str,
-  source: Str,
-  budget: Budget,
-  check_budget: Budget = usual_check_budget,
-) -> App {
+pub fn App.new(file_name: Str, source: Str, budget: Budget, check_budget: Budget) -> App {
   claim result.source == source and result.stage.resumes(Bookmark { moves: [], budget })
 
   App { file_name, source, stage: Stage.new(source, Bookmark { moves: [], budget }), check_budget }
@@ -247,28 +236,45 @@ pub fn App.lead_into_selected(edit self) {
   }
 }
 
-pub fn App.double_check_budget(edit self) {
-  claim if 2 * (old @check_budget) <= 8_000_000 {
-    @check_budget == 2 * (old @check_budget)
+// Neither budget is on show while there's no level, so this then does nothing.
+pub fn App.adjust_budget(edit self, kind: BudgetKind, adjustment: Adjustment) {
+  spec before = (old self).budget(kind)
+  spec limit = if kind == :walking { 12_800_000 } else { 8_000_000 }
+  claim if adjustment == :halve {
+    @budget(kind) <= before
+  } else if old @stage is :walking(_) and 2 * before <= limit {
+    @budget(kind) == 2 * before
   } else {
     identical(@stage, old @stage) and @check_budget == old @check_budget
   }
 
-  if @check_budget > check_budget_limit / 2 {
-    @notice = :news(wording.budget_limit(check_budget_limit, "--check-budget"))
-  } else {
-    @set_check_budget(2 * @check_budget)
+  claim every other: BudgetKind { other == kind or @budget(other) == (old self).budget(other) }
+
+  :walking(walk) = edit @stage else return
+  current = if kind == :walking { walk.survey.budget } else { @check_budget }
+  budget = kind.adjusted(current, adjustment) else {
+    @notice = :news(wording.budget_limit(kind))
+    return
   }
-}
 
-pub fn App.halve_check_budget(edit self) { @set_check_budget(@check_budget.ceil_div(2)) }
+  match kind {
+    :walking => walk.set_budget(budget)
+    :check => {
+      walk.discard_incomplete_check()
+      if @findings().is_empty() { @selected = 0 }
+      @check_budget = budget
+    }
+  }
 
-fn App.set_check_budget(edit self, budget: Budget) {
-  if edit @stage is :walking(walk) { walk.discard_incomplete_check() }
-  if @findings().is_empty() { @selected = 0 }
-  @check_budget = budget
   @notice = none
   @explore()
+}
+
+spec fn App.budget(self, kind: BudgetKind) -> Budget {
+  match kind {
+    :walking => @stage.budget()
+    :check => @check_budget
+  }
 }
 
 pub type Command =
@@ -279,8 +285,6 @@ pub type Command =
   | lead_to(Goal)
   | follow_guide
   | dismiss_guide
-  | double_budget
-  | halve_budget
 
 pub fn App.obey(edit self, command: Command) {
   if edit @stage is :walking(walk) {
@@ -293,16 +297,7 @@ pub fn App.obey(edit self, command: Command) {
 
 // Returns a notice, if there's something to say.
 fn obey(edit walk: Walk, command: Command) -> Text? {
-  claim walk.level == old walk.level
-  claim command is :double_budget | :halve_budget or walk.survey.budget == old walk.survey.budget
-  claim if command is :halve_budget { walk.survey.budget <= old walk.survey.budget }
-  claim if command is :double_budget {
-    if 2 * (old walk.survey.budget) <= 12_800_000 {
-      walk.survey.budget == 2 * (old walk.survey.budget)
-    } else {
-      identical(walk, old walk)
-    }
-  }
+  claim walk.level == old walk.level and walk.survey.budget == old walk.survey.budget
 
   // A route is followed key for key, and what's left of it stays on show.
   claim if command is :follow_guide and (old walk.guide).route().first() is some(move) {
@@ -327,14 +322,6 @@ fn obey(edit walk: Walk, command: Command) -> Text? {
     :lead_to(goal) => walk.lead_to(goal)
     :follow_guide => if walk.guide.route().first() is some(move) { walk.go(move) }
     :dismiss_guide => walk.dismiss_guide()
-    :double_budget => {
-      if walk.survey.budget > budget_limit / 2 {
-        return wording.budget_limit(budget_limit, "--budget")
-      }
-
-      walk.set_budget(2 * walk.survey.budget)
-    }
-    :halve_budget => walk.set_budget(walk.survey.budget.ceil_div(2))
   }
 
   none

@@ -1,7 +1,7 @@
 import ./helpers { moves }
 
 fn app_after(source: Str, arrows: Str) -> App {
-  var app = App.new("level.txt", source, 1000)
+  var app = App.new("level.txt", source, 1000, 1000)
   app.explore()
   for move in moves(arrows) { app.obey(:go(move)) }
   app
@@ -42,7 +42,7 @@ test "the walk is retraced only as far as it's still legal" {
 
 test "an edit keeps the budget, and the retraced steps take what's there now" {
   var app = app_after("@...*", ">>>")
-  app.obey(:halve_budget)
+  app.adjust_budget(:walking, :halve)
   (edited, retraced) = each(("@aA.*", ">>>"), ("@aAA*", ">>"), ("@*...", ">"), ("*..@", ""))
   app.load(edited)
   expect app.walk().moves == moves(retraced) and app.walk().survey.budget == 500
@@ -69,9 +69,10 @@ test "reading the same text again changes nothing" {
 
 test "the walk and the budget wait while the level is broken or missing" {
   var app = app_after("@..*", ">")
-  app.obey(:double_budget)
+  app.adjust_budget(:walking, :double)
   if each(true, false) { app.load("@..") } else { app.lose_file("It's gone.") }
   app.obey(:go(:right))
+  app.adjust_budget(:walking, :double)
   expect app.stage is :no_level(_, _)
 
   app.load("@..*")

@@ -1,4 +1,5 @@
 // A breadth-first search of a level's regions, from its start and within a budget.
+import ./budget { Budget }
 import ./floor_plan { FloorPlan, room_is_in_one_region }
 import ./level { Direction, Level, Spot }
 import ./region { Region, home_is_unique, is_home, is_way_out, move_stays_or_leaves }
@@ -7,7 +8,6 @@ import ./rules {
   walks_join,
 }
 import ./stroll { can_stay, regions_join, share_region, stroll_is_a_walk }
-import ./survey { Budget }
 
 // A move out of the region that's numbered `from`. There are millions, so they're kept small.
 pub data Passage { from: u32, doorway: u32 }

@@ -3,6 +3,7 @@
 import ./atlas {
   Atlas, Passage, complete_atlas_misses_nothing, covers, move_is_charted, regions_are_reachable,
 }
+import ./budget { Budget }
 import ./judge { Judge, verdict_is_true }
 import ./level { Direction, Level, Spot }
 import ./routes { Routes, goes_through }
@@ -11,7 +12,7 @@ import ./rules {
   spoils, step,
 }
 import ./stroll { stroll_is_a_walk }
-import ./survey { Budget, Verdict, is_true_of }
+import ./survey { Verdict, is_true_of }
 
 pub type Finding = trap(Spot, Direction) | unreached(Spot)
 

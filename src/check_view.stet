@@ -44,6 +44,6 @@ pub fn handle_keys(edit app: App) {
   if ui.is_pressed(:char('j')) { app.select(app.selected + 1) }
   if ui.is_pressed(:enter) { app.lead_into_selected() }
   if ui.is_pressed(:escape) { app.close_list() }
-  if ui.is_pressed(:char('+')) { app.double_check_budget() }
-  if ui.is_pressed(:char('-')) { app.halve_check_budget() }
+  if ui.is_pressed(:char('+')) { app.adjust_budget(:check, :double) }
+  if ui.is_pressed(:char('-')) { app.adjust_budget(:check, :halve) }
 }

@@ -1,6 +1,6 @@
+import ./budget { Budget }
 import ./helpers { finished_survey, moves }
 import ./model { Game, random_level }
-import ./survey { Budget }
 
 fn dead_end_in(text: Str, budget: Budget = 10_000) -> DeadEnd {
   find_dead_end(finished_survey(text, budget).graph)

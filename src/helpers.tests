@@ -1,8 +1,9 @@
 // Shorthand for the tests of several modules.
 import ./atlas { Atlas }
+import ./budget { Budget }
 import ./level { Direction, Level }
 import ./rules { Position, step }
-import ./survey { Budget, Survey }
+import ./survey { Survey }
 
 // Reads moves that are written like drops, as in ">>v<".
 pub fn moves(arrows: Str) -> List<Direction> {

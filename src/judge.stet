@@ -4,6 +4,7 @@ import ./atlas {
   Atlas, complete_atlas_misses_nothing, leads_into, move_is_charted, passage_arrives,
   passage_is_a_walk,
 }
+import ./budget { Budget }
 import ./dead_ends { hope }
 import ./level { Direction, Level }
 import ./rules {
@@ -12,7 +13,7 @@ import ./rules {
 }
 import ./stroll { region_shares_a_fate, regions_join, stroll_is_a_walk }
 import ./stroll_search { stroll_to }
-import ./survey { Budget, Verdict, is_true_of }
+import ./survey { Verdict, is_true_of }
 
 // The doorway to take out of a region, and the region that it leads to, which is nearer an exit.
 data Signpost { doorway: u32, to: u32 }

@@ -18,7 +18,7 @@ type Desk { app: App, session: ui.Session }
 // She has opened the editor, and changed one tile.
 fn Desk.new(source: Str = "@...*\n", typed: Str = "#") -> Desk {
   io.save("level.txt", source)
-  var desk = Desk { app: App.new("level.txt", source, 100), session: ui.Session.new((90, 8)) }
+  var desk = Desk { app: App.new("level.txt", source, 100, 100), session: ui.Session.new((90, 8)) }
   desk.press("e\x1b[C{typed}")
   desk
 }

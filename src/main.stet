@@ -11,18 +11,18 @@ import system
 import terminal
 import unix { SignalKind }
 import extra/term_ui as ui
-import ./app { App, usual_check_budget }
+import ./app { App }
+import ./budget { Budget, BudgetKind }
 import ./level_file
 import ./report
-import ./survey { Budget }
 import ./view
 
 // Walk a dungeon level, and see the moment that it becomes impossible to finish.
 data Options {
   level: cli.File,  // the level, as text
-  budget: Budget = 200_000,  // explore at most N positions to judge each step
+  budget: Budget = BudgetKind.walking.usual,  // explore at most N positions to judge each step
   check: Bool,  // print the level's traps and what's unreached, with no terminal
-  check_budget: Budget = usual_check_budget,  // explore at most N regions to check the level
+  check_budget: Budget = BudgetKind.check.usual,  // explore at most N regions to check the level
 }
 
 Options is cli.Cli { level as "LEVEL", budget as "-b --budget" }

@@ -1,11 +1,11 @@
 // Checks a level for a publishing script, with no terminal.
+import ./budget { Budget }
 import ./check { Check, Finding }
 import ./level { Direction, Level, map_line_numbers }
 import ./rules {
   AnyRoute, Position, is_hopeless, is_reachable, leads_to_dead_end, spoils, start_is_reachable,
   step, step_is_a_walk,
 }
-import ./survey { Budget }
 import ./wording
 
 // Prints what the check finds, and returns the exit code. It fails if the level has a mistake.

@@ -1,11 +1,9 @@
 // Judges one position, by exploring its continuations within a budget. The work is done a little at
 // a time, so that the screen can answer keys meanwhile.
+import ./budget { Budget }
 import ./graph { Graph, hope_reaches_origin, route_is_covered, shorter_routes_end_earlier }
 import ./level { Direction, Level }
 import ./rules { AnyRoute, Position, is_hopeless, is_shortest_to_exit, leads_to_exit }
-
-// How many positions may be explored to judge one.
-pub type Budget = Int where it >= 1
 
 pub type Verdict = hopeless | unknown | attainable
 

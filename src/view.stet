@@ -28,8 +28,6 @@ const bindings: List<(Key, Command)> = [
   (:char('x'), :lead_to(:exit)),
   (:char(' '), :follow_guide),
   (:escape, :dismiss_guide),
-  (:char('+'), :double_budget),
-  (:char('-'), :halve_budget),
 ]
 
 data Light { name: Str, color: Color, mark: Str, bulb: [Str; 2] }
@@ -58,6 +56,8 @@ pub fn show(edit app: App, save: fn(edit App), replace_edit: fn(edit App)) {
   }
 
   if app.shows_list() { check_view.handle_keys(edit app) }
+  if ui.is_pressed(:char('+')) { app.adjust_budget(:walking, :double) }
+  if ui.is_pressed(:char('-')) { app.adjust_budget(:walking, :halve) }
   if ui.is_pressed(:char('c')) { app.open_list() }
   if ui.is_pressed(:char('e')) { app.start_editing() }
   if ui.is_pressed(:char('?')) { app.shows_help = true }

@@ -1,9 +1,9 @@
 // A Session runs the view with no terminal.
 import random
+import ./budget { Budget }
 import ./helpers { moves_in }
 import ./level { Direction }
 import ./model { Game, random_level }
-import ./survey { Budget }
 
 type Screen { app: App, session: ui.Session }
 

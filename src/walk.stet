@@ -1,5 +1,6 @@
 // A walk through one version of a level, with all that has been found out along the way. An edited
 // level gets a new Walk, so no verdict can outlive the level that it's about.
+import ./budget { Budget }
 import ./check { Check }
 import ./dead_ends { DeadEnd, find_dead_end }
 import ./guide { Goal, Guide, guide_keeps_up, plan }
@@ -8,7 +9,7 @@ import ./rules {
   Position, hopeless_stays_hopeless, is_hopeless, is_reachable, leads_to_exit, start_is_reachable,
   step, step_is_a_walk,
 }
-import ./survey { Budget, Survey, Verdict, is_beyond_budget, is_true_of }
+import ./survey { Survey, Verdict, is_beyond_budget, is_true_of }
 
 // The verdict is none until the position has been judged, which a fast walker may not wait for.
 pub data Visit { position: Position, verdict: Verdict? = none }

@@ -1,4 +1,5 @@
 // What the tool says about a walk, and about a check.
+import ./budget { BudgetKind }
 import ./check { Check, Finding }
 import ./dead_ends { DeadEnd }
 import ./guide { Goal }
@@ -8,8 +9,8 @@ import ./walk { Walk }
 
 pub fn steps(count: Size) -> Text { count.with_noun("step", "steps") }
 
-pub fn budget_limit(limit: Int, option: Str) -> Text {
-  "+ can't go above {limit.with_commas()}, but {option} can."
+pub fn budget_limit(kind: BudgetKind) -> Text {
+  "+ can't go above {kind.limit.with_commas()}, but {kind.option} can."
 }
 
 pub fn obstacle(reason: Obstacle) -> Text {
