@@ -1,59 +1,14 @@
 // The state of the interface, and what the designer can do to it. There are no ports here.
+part check_list, draft
+
 import ./budget { Adjustment, Budget, BudgetKind }
 import ./check { Finding }
 import ./editor { Editor }
-import ./guide { Goal }
-import ./level { Direction, Level, Spot, spot_in_source }
-import ./rules { obstacle, step }
-import ./walk { Walk }
+import ./level { Spot, spot_in_source }
+import ./notice { Notice }
+import ./stage { Bookmark, Stage, level_in }
+import ./walk_action { WalkAction }
 import ./wording
-
-// All that's kept of a walk when the level changes. It has no room for a verdict or a route.
-pub data Bookmark { moves: List<Direction>, budget: Budget }
-
-pub type Stage = walking(Walk) | no_level(problem: Text, Bookmark)
-
-// It has the bookmark's budget, and its moves up to the first that isn't legal any more. While
-// there's no level, it keeps them all.
-pub spec fn Stage.resumes(self, bookmark: Bookmark) -> Bool {
-  match self {
-    :walking(walk) => walk.survey.budget == bookmark.budget
-      and walk.moves.is_prefix_of(bookmark.moves)
-      and if bookmark.moves.get(walk.moves.size) is some(next) {
-        step(walk.level.value, walk.position(), next) is none
-      }
-    :no_level(_, kept) => kept == bookmark
-  }
-}
-
-spec fn Stage.budget(self) -> Budget {
-  match self {
-    :walking(walk) => walk.survey.budget
-    :no_level(_, bookmark) => bookmark.budget
-  }
-}
-
-pub data Draft {
-  editor: Editor,
-  // The file's text when she began. Anything else in the file is someone else's edit.
-  based_on: Text,
-}
-
-// A question is a notice, so it can be answered only until another takes its place on the screen.
-pub type Notice =
-  | news(Text)
-  | confirm_cancel
-  // It's about these very bytes, or a missing file. Any further change to the file withdraws it.
-  | confirm_replace(contents: List<u8>?)
-
-pub fn Notice.message(self) -> Str {
-  match self {
-    :news(text) => text
-    :confirm_cancel => "Press Esc again to throw away your changes, or Ctrl-S to save them."
-    :confirm_replace(_) =>
-      "The file has changed since you began editing. Press Ctrl-R to replace it."
-  }
-}
 
 pub type App {
   pub readonly file_name: Text,
@@ -78,40 +33,10 @@ pub type App {
       and @check_budget <= max(old @check_budget, 8_000_000)
   }
 
-fn level_in(text: Str) -> Level? {
-  Level.parse(text) catch _ { none }
-}
-
 pub fn App.new(file_name: Str, source: Str, budget: Budget, check_budget: Budget) -> App {
   claim result.source == source and result.stage.resumes(Bookmark { moves: [], budget })
 
   App { file_name, source, stage: Stage.new(source, Bookmark { moves: [], budget }), check_budget }
-}
-
-// Retraces the bookmark's moves for as long as they're legal in this level.
-fn Stage.new(source: Str, bookmark: Bookmark) -> Stage {
-  claim (result is :walking(_)) == (level_in(source) is not none)
-  claim if result is :walking(walk) { level_in(source) == walk.level.value and walk.is_unjudged() }
-  claim result.resumes(bookmark)
-
-  level = Level.parse(source) catch mistake { return :no_level(mistake.message(), bookmark) }
-  var walk = Walk.new(level, bookmark.budget)
-  for done, move in bookmark.moves {
-    invariant walk.moves == bookmark.moves[..done]
-
-    if not walk.go(move) { break }
-  }
-
-  :walking(walk)
-}
-
-fn Stage.bookmark(self) -> Bookmark {
-  claim @resumes(result) and if self is :walking(walk) { result.moves == walk.moves }
-
-  match self {
-    :walking(walk) => Bookmark { moves: copy walk.moves, budget: walk.survey.budget }
-    :no_level(_, bookmark) => bookmark
-  }
 }
 
 // Takes in the level's latest text. Any change to it discards every verdict and route.
@@ -144,40 +69,6 @@ pub fn App.lose_file(edit self, problem: Str) {
   @source = none
 }
 
-// The cursor starts where she's standing.
-pub fn App.start_editing(edit self) {
-  source = @source else {
-    @notice = :news("The level can't be edited until its file can be read.")
-    return
-  }
-
-  cursor = match @stage {
-    :walking(walk) => spot_in_source(source, walk.position().spot)
-    :no_level(_, _) => Spot { column: 0, row: 0 }
-  }
-
-  @draft = Draft { editor: Editor.new(source, cursor), based_on: source }
-  @notice = none
-}
-
-// `change` returns whether it did anything, and so does this.
-pub fn App.change_draft(edit self, change: fn(edit Editor) -> Bool) -> Bool {
-  edit draft = @draft else return false
-  if not change(edit draft.editor) { return false }
-  @notice = none
-  true
-}
-
-pub fn App.cancel_editing(edit self) {
-  draft = @draft else return
-  if draft.editor.is_changed() and @notice != :confirm_cancel {
-    @notice = :confirm_cancel
-  } else {
-    @draft = none
-    @notice = none
-  }
-}
-
 pub fn App.is_exploring(self) -> Bool {
   @stage is :walking(walk)
     and (walk.is_exploring() or (@is_list_open and not walk.has_finished_check()))
@@ -197,43 +88,13 @@ pub fn App.explore(edit self) {
   }
 }
 
-pub fn App.findings(self) -> [Finding] {
-  if @stage is :walking(walk) and walk.check is some(check) { check.findings } else { [] }
-}
+pub fn App.perform(edit self, action: WalkAction) {
+  if edit @stage is :walking(walk) {
+    @notice = action.perform(edit walk).map(text => Notice.news(text))
+  }
 
-// A list that's open is out of sight while there's no level.
-pub fn App.shows_list(self) -> Bool { @is_list_open and @stage is :walking(_) }
-
-pub fn App.open_list(edit self) {
-  if @stage is not :walking(_) { return }
-  @is_list_open = true
-  @notice = none
+  // A small level's lamp changes in the same frame as the step.
   @explore()
-}
-
-// This stops a check that's still working. One that has finished keeps its findings.
-pub fn App.close_list(edit self) {
-  if edit @stage is :walking(walk) and not walk.has_finished_check() {
-    walk.discard_incomplete_check()
-  }
-
-  @is_list_open = false
-  @notice = none
-}
-
-pub fn App.select(edit self, number: Size) {
-  if number == @selected or number >= @findings().size { return }
-  @selected = number
-  @notice = none
-}
-
-pub fn App.lead_into_selected(edit self) {
-  if edit @stage is :walking(walk) and walk.lead_into_trap(@selected) {
-    @close_list()
-    @explore()
-  } else if not @findings().is_empty() {
-    @notice = :news("No walk reaches it, so there's no route.")
-  }
 }
 
 // Neither budget is on show while there's no level, so this then does nothing.
@@ -275,54 +136,4 @@ spec fn App.budget(self, kind: BudgetKind) -> Budget {
     :walking => @stage.budget()
     :check => @check_budget
   }
-}
-
-pub type Command =
-  | go(Direction)
-  | undo
-  | rewind
-  | restart
-  | lead_to(Goal)
-  | follow_guide
-  | dismiss_guide
-
-pub fn App.obey(edit self, command: Command) {
-  if edit @stage is :walking(walk) {
-    @notice = obey(edit walk, command).map(text => Notice.news(text))
-  }
-
-  // A small level's lamp changes in the same frame as the step.
-  @explore()
-}
-
-// Returns a notice, if there's something to say.
-fn obey(edit walk: Walk, command: Command) -> Text? {
-  claim walk.level == old walk.level and walk.survey.budget == old walk.survey.budget
-
-  // A route is followed key for key, and what's left of it stays on show.
-  claim if command is :follow_guide and (old walk.guide).route().first() is some(move) {
-    walk.moves == old walk.moves + [move] and walk.guide.route() == (old walk.guide).route()[1..]
-  }
-
-  match command {
-    :go(move) => {
-      if obstacle(walk.level.value, walk.position(), move) is some(reason) {
-        return wording.obstacle(reason)
-      }
-
-      walk.go(move)
-    }
-    :undo => if walk.moves.size > 0 { walk.go_back_to(walk.moves.size - 1) }
-    :rewind => {
-      notice = wording.rewind(walk)
-      walk.rewind()
-      return notice
-    }
-    :restart => walk.go_back_to(0)
-    :lead_to(goal) => walk.lead_to(goal)
-    :follow_guide => if walk.guide.route().first() is some(move) { walk.go(move) }
-    :dismiss_guide => walk.dismiss_guide()
-  }
-
-  none
 }

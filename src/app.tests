@@ -1,9 +1,10 @@
 import ./helpers { moves }
+import ./walk { Walk }
 
 fn app_after(source: Str, arrows: Str) -> App {
   var app = App.new("level.txt", source, 1000, 1000)
   app.explore()
-  for move in moves(arrows) { app.obey(:go(move)) }
+  for move in moves(arrows) { app.perform(:go(move)) }
   app
 }
 
@@ -14,7 +15,7 @@ fn App.walk(self) -> Walk {
 
 test "an edit discards every verdict and the route, and the walk is judged again" {
   var app = app_after("@...*", ">>")
-  app.obey(:lead_to(:exit))
+  app.perform(:lead_to(:exit))
   app.load("@..#*")
   expect app.walk().moves == moves(">>")
   expect app.walk().trail.all(visit => visit.verdict is none)
@@ -52,12 +53,12 @@ test "a rewind waits until the step to blame has been found" {
   var app = app_after("*@......", ">>>>>>")
   app.load("*@..>...")
   app.explore()
-  app.obey(:rewind)
+  app.perform(:rewind)
   expect app.notice is some(:news(news)) and news.starts_with("Still looking")
   expect app.walk().moves.size == 6
 
   while app.is_exploring() { app.explore() }
-  app.obey(:rewind)
+  app.perform(:rewind)
   expect app.walk().moves == moves(">>")
 }
 
@@ -71,7 +72,7 @@ test "the walk and the budget wait while the level is broken or missing" {
   var app = app_after("@..*", ">")
   app.adjust_budget(:walking, :double)
   if each(true, false) { app.load("@..") } else { app.lose_file("It's gone.") }
-  app.obey(:go(:right))
+  app.perform(:go(:right))
   app.adjust_budget(:walking, :double)
   expect app.stage is :no_level(_, _)
 

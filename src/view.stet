@@ -1,17 +1,18 @@
 // What the screen shows, and what each key does.
 import extra/term_ui as ui
 import extra/tui { Color, Key, Run, Style }
-import ./app { App, Command }
+import ./app { App }
 import ./board
 import ./check { Finding }
 import ./check_view
 import ./editor_view
 import ./survey { Verdict }
 import ./walk { Walk }
+import ./walk_action { WalkAction }
 import ./widgets { glossary, key_line, legend, sidebar_width, status }
 import ./wording
 
-const bindings: List<(Key, Command)> = [
+const bindings: List<(Key, WalkAction)> = [
   (:up, :go(:up)),
   (:char('k'), :go(:up)),
   (:down, :go(:down)),
@@ -52,7 +53,7 @@ pub fn show(edit app: App, save: fn(edit App), replace_edit: fn(edit App)) {
   app.select(selected)
   for (key, command) in bindings {
     if app.shows_list() and check_view.keys.has(key) { continue }
-    if ui.is_pressed(key) { app.obey(command) }
+    if ui.is_pressed(key) { app.perform(command) }
   }
 
   if app.shows_list() { check_view.handle_keys(edit app) }

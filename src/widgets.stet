@@ -1,7 +1,7 @@
 // Parts of the screen that both walking and editing use.
 import extra/term_ui as ui
 import extra/tui { Run, Style }
-import ./app { Notice }
+import ./notice { Notice }
 
 pub const sidebar_width = 34
 
