@@ -5,9 +5,10 @@ import ./app { App }
 import ./board
 import ./editor { Editor }
 import ./level { Tile, is_comment }
+import ./level_file
 import ./widgets
 
-pub fn show(edit app: App, save: fn(edit App), replace_edit: fn(edit App)) {
+pub fn show(edit app: App, path: Path) {
   draft = app.draft else return
   ui.row(height: :fill, () => {
     ui.panel("Editing {app.file_name}", width: :fill, padding: (1, 0), () => {
@@ -24,8 +25,8 @@ pub fn show(edit app: App, save: fn(edit App), replace_edit: fn(edit App)) {
   )
   widgets.key_line("Ctrl-S save and walk  Esc cancel  Ctrl-O insert line  Ctrl-K delete line")
 
-  if ui.is_pressed(:char('s'), mods: :ctrl) { save(edit app) }
-  if ui.is_pressed(:char('r'), mods: :ctrl) { replace_edit(edit app) }
+  if ui.is_pressed(:char('s'), mods: :ctrl) { level_file.save(edit app, path) }
+  if ui.is_pressed(:char('r'), mods: :ctrl) { level_file.replace_edit(edit app, path) }
   if ui.is_pressed(:escape) { app.cancel_editing() }
   ui.on_event(event => {
     app.change_draft((edit editor) => handle(edit editor, event))

@@ -27,11 +27,7 @@ fn Desk.new(source: Str = "@...*\n", typed: Str = "#") -> Desk {
 fn Desk.press(edit self, keys: Str) -> ignorable Text {
   @session.send_keys(keys, uses_alt: false)
   frame = @session.render((edit provider) => with ui.View = edit provider {
-    view.show(
-      edit @app,
-      (edit current) => save(edit current, "level.txt"),
-      (edit current) => replace_edit(edit current, "level.txt"),
-    )
+    view.show(edit @app, "level.txt")
   })
 
   frame.text()

@@ -43,11 +43,7 @@ fn run_on_screen(edit app: App, path: Path) -> (ui.Ending, SignalKind?) {
     ui.run_without_undo(
       ui.Options { uses_mouse: false, uses_alt: false },
       (edit provider) => with ui.View = edit provider {
-        view.show(
-          edit app,
-          save: (edit current) => level_file.save(edit current, path),
-          replace_edit: (edit current) => level_file.replace_edit(edit current, path),
-        )
+        view.show(edit app, path)
         if ui.every("reload", reload_period) { level_file.reload(edit app, path) }
       },
     )

@@ -41,8 +41,8 @@ table light(verdict: Verdict?) -> Light {
 }
 
 // This runs several times for each key or timer, so the state changes only inside a handler.
-pub fn show(edit app: App, save: fn(edit App), replace_edit: fn(edit App)) {
-  if app.draft is not none { return editor_view.show(edit app, save, replace_edit) }
+pub fn show(edit app: App, path: Path) {
+  if app.draft is not none { return editor_view.show(edit app, path) }
 
   var selected = app.selected
   match app.stage {

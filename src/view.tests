@@ -14,9 +14,7 @@ fn Screen.new(source: Str, budget: Budget = 1000, check_budget: Budget = 1000) -
 
 fn Screen.render(edit self) -> Text {
   @session
-    .render((edit provider) => with ui.View = edit provider {
-      show(edit @app, (edit _) => {}, (edit _) => {})
-    })
+    .render((edit provider) => with ui.View = edit provider { show(edit @app, "level.txt") })
     .text()
 }
 
