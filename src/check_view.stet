@@ -1,14 +1,11 @@
-// The list of the check's findings, and its keys.
+// The list of the check's findings.
 import extra/term_ui as ui
-import extra/tui { Key, Style }
+import extra/tui { Style }
 import ./app { App }
 import ./check { Check }
 import ./level { map_line_numbers }
 import ./walk { Walk }
 import ./wording
-
-// While the list is open, these keys don't do what they do on a walk.
-pub const keys: List<Key> = [:up, :down, :char('k'), :char('j'), :escape, :char('+'), :char('-')]
 
 // Returns the number of the finding that's selected now. There's no check for a moment after an
 // edit.
@@ -36,14 +33,4 @@ fn findings_list(app: App, check: Check) -> Size {
     pointer = if number == app.selected { "▸" } else { " " }
     ui.label("{pointer} {wording.finding(check.level(), line_numbers, finding)}")
   })
-}
-
-// The list itself takes the arrows.
-pub fn handle_keys(edit app: App) {
-  if ui.is_pressed(:char('k')) { app.select(max(app.selected - 1, 0)) }
-  if ui.is_pressed(:char('j')) { app.select(app.selected + 1) }
-  if ui.is_pressed(:enter) { app.lead_into_selected() }
-  if ui.is_pressed(:escape) { app.close_list() }
-  if ui.is_pressed(:char('+')) { app.adjust_budget(:check, :double) }
-  if ui.is_pressed(:char('-')) { app.adjust_budget(:check, :halve) }
 }

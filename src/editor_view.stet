@@ -1,15 +1,13 @@
-// The screen and the keys for editing the level's text.
+// The screen for editing the level's text.
 import extra/term_ui as ui
-import extra/tui { Event, Frame, Style }
-import ./app { App }
+import extra/tui { Frame, Style }
+import ./app { App, Draft }
 import ./board
 import ./editor { Editor }
 import ./level { Tile, is_comment }
-import ./level_file
 import ./widgets
 
-pub fn show(edit app: App, path: Path) {
-  draft = app.draft else return
+pub fn show(app: App, draft: Draft) {
   ui.row(height: :fill, () => {
     ui.panel("Editing {app.file_name}", width: :fill, padding: (1, 0), () => {
       ui.canvas((edit frame) => draw(edit frame, draft.editor))
@@ -24,33 +22,6 @@ pub fn show(edit app: App, path: Path) {
     () => ui.text("Line {cursor.row + 1}, column {cursor.column + 1}. Typing overwrites."),
   )
   widgets.key_line("Ctrl-S save and walk  Esc cancel  Ctrl-O insert line  Ctrl-K delete line")
-
-  if ui.is_pressed(:char('s'), mods: :ctrl) { level_file.save(edit app, path) }
-  if ui.is_pressed(:char('r'), mods: :ctrl) { level_file.replace_edit(edit app, path) }
-  if ui.is_pressed(:escape) { app.cancel_editing() }
-  ui.on_event(event => {
-    app.change_draft((edit editor) => handle(edit editor, event))
-  })
-}
-
-// Returns false for an event that isn't the editor's, such as Ctrl-C.
-fn handle(edit editor: Editor, event: Event) -> Bool {
-  match event {
-    :key(:up, _) => editor.move(:up)
-    :key(:down, _) => editor.move(:down)
-    :key(:left, _) => editor.move(:left)
-    :key(:right, _) => editor.move(:right)
-    :key(:enter, _) => editor.next_line()
-    :key(:backspace, _) => editor.rub_out()
-    :key(:delete, _) => editor.delete()
-    :key(:char('o'), :ctrl) => editor.insert_line()
-    :key(:char('k'), :ctrl) => editor.delete_line()
-    :key(:char(symbol), :plain) => editor.overwrite(symbol)
-    :paste(text) => editor.paste(text)
-    else => return false
-  }
-
-  true
 }
 
 fn draw(edit frame: Frame, editor: Editor) {

@@ -1,35 +1,16 @@
-// What the screen shows, and what each key does.
+// What the screen shows.
 import extra/term_ui as ui
-import extra/tui { Color, Key, Run, Style }
+import extra/tui { Color, Run, Style }
 import ./app { App }
 import ./board
 import ./check { Finding }
 import ./check_view
 import ./editor_view
+import ./keys
 import ./survey { Verdict }
 import ./walk { Walk }
-import ./walk_action { WalkAction }
 import ./widgets { glossary, key_line, legend, sidebar_width, status }
 import ./wording
-
-const bindings: List<(Key, WalkAction)> = [
-  (:up, :go(:up)),
-  (:char('k'), :go(:up)),
-  (:down, :go(:down)),
-  (:char('j'), :go(:down)),
-  (:left, :go(:left)),
-  (:char('h'), :go(:left)),
-  (:right, :go(:right)),
-  (:char('l'), :go(:right)),
-  (:char('u'), :undo),
-  (:backspace, :undo),
-  (:char('r'), :rewind),
-  (:char('0'), :restart),
-  (:char('d'), :lead_to(:dead_end)),
-  (:char('x'), :lead_to(:exit)),
-  (:char(' '), :follow_guide),
-  (:escape, :dismiss_guide),
-]
 
 data Light { name: Str, color: Color, mark: Str, bulb: [Str; 2] }
 
@@ -42,7 +23,10 @@ table light(verdict: Verdict?) -> Light {
 
 // This runs several times for each key or timer, so the state changes only inside a handler.
 pub fn show(edit app: App, path: Path) {
-  if app.draft is not none { return editor_view.show(edit app, path) }
+  if app.draft is some(draft) {
+    editor_view.show(app, draft)
+    return keys.in_editor(edit app, path)
+  }
 
   var selected = app.selected
   match app.stage {
@@ -51,19 +35,8 @@ pub fn show(edit app: App, path: Path) {
   }
 
   app.select(selected)
-  for (key, command) in bindings {
-    if app.shows_list() and check_view.keys.has(key) { continue }
-    if ui.is_pressed(key) { app.perform(command) }
-  }
-
-  if app.shows_list() { check_view.handle_keys(edit app) }
-  if ui.is_pressed(:char('+')) { app.adjust_budget(:walking, :double) }
-  if ui.is_pressed(:char('-')) { app.adjust_budget(:walking, :halve) }
-  if ui.is_pressed(:char('c')) { app.open_list() }
-  if ui.is_pressed(:char('e')) { app.start_editing() }
-  if ui.is_pressed(:char('?')) { app.shows_help = true }
-  if ui.is_pressed(:char('q')) { ui.quit() }
-  if app.shows_help { help_dialog(edit app) }
+  keys.on_walk(edit app, path)
+  if app.shows_help { help_dialog(edit app, path) }
   if app.is_exploring() and ui.every("explore", 1ms) { app.explore() }
 }
 
@@ -109,7 +82,7 @@ fn problem_screen(app: App, problem: Str) {
 // With fewer, the help could cover part of a run's count.
 const rows_for_help_and_route = 19
 
-fn help_dialog(edit app: App) {
+fn help_dialog(edit app: App, path: Path) {
   ui.dialog("help", "Help", width: :fixed(78), () => {
     ui.row(gap: 2, () => {
       ui.column(width: :fill, () => glossary([
@@ -132,8 +105,7 @@ fn help_dialog(edit app: App) {
       })
     })
 
-    if ui.is_pressed(:escape) or ui.is_pressed(:char('?')) { app.shows_help = false }
-    if ui.is_pressed(:char('q')) { ui.quit() }
+    keys.in_help(edit app, path)
   })
 }
 

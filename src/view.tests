@@ -373,6 +373,14 @@ test "End and Home select the last finding and the first" {
   expect screen.press("\x1b[H").contains("▸ Unreached: line 1, column 3: a")
 }
 
+test "up and down don't walk when there's nothing to select, even just after an edit" {
+  var screen = Screen.new(".\n@*\n.")
+  screen.press("c")
+  if each(true, false) { screen.app.load("..\n@*\n..") }
+  screen.press(each(up, down, "k", "j"))
+  expect screen.app.stage is :walking(walk) and walk.moves.is_empty()
+}
+
 test "the list scrolls" {
   var screen = Screen.new("@*{"a".repeat(40)}")
   expect not screen.press("c").contains("column 42")
