@@ -112,7 +112,7 @@ pub fn App.adjust_budget(edit self, kind: BudgetKind, adjustment: Adjustment) {
   claim every other: BudgetKind { other == kind or @budget(other) == (old self).budget(other) }
 
   :walking(walk) = edit @stage else return
-  current = if kind == :walking { walk.survey.budget } else { @check_budget }
+  current = if kind == :walking { walk.budget() } else { @check_budget }
   budget = kind.adjusted(current, adjustment) else {
     @notice = :news(wording.budget_limit(kind))
     return

@@ -19,7 +19,7 @@ test "an edit discards every verdict and the route, and the walk is judged again
   app.load("@..#*")
   expect app.walk().moves == moves(">>")
   expect app.walk().trail.all(visit => visit.verdict is none)
-  expect app.walk().guide == :off and app.walk().dead_end is none
+  expect app.walk().guide == :off and app.walk().outlook.dead_end is none
 
   while app.is_exploring() { app.explore() }
   expect app.walk().blame() == :from_the_start
@@ -46,7 +46,7 @@ test "an edit keeps the budget, and the retraced steps take what's there now" {
   app.adjust_budget(:walking, :halve)
   (edited, retraced) = each(("@aA.*", ">>>"), ("@aAA*", ">>"), ("@*...", ">"), ("*..@", ""))
   app.load(edited)
-  expect app.walk().moves == moves(retraced) and app.walk().survey.budget == 500
+  expect app.walk().moves == moves(retraced) and app.walk().budget() == 500
 }
 
 test "a rewind waits until the step to blame has been found" {
@@ -77,6 +77,6 @@ test "the walk and the budget wait while the level is broken or missing" {
   expect app.stage is :no_level(_, _)
 
   app.load("@..*")
-  expect app.walk().moves == moves(">") and app.walk().survey.budget == 2000
+  expect app.walk().moves == moves(">") and app.walk().budget() == 2000
   expect app.walk().lamp() is none
 }

@@ -83,6 +83,15 @@ pub fn Check.is_finished(self) -> Bool { @judge.is_finished() }
 // It finished within its budget.
 pub fn Check.is_complete(self) -> Bool { @is_finished() and @judge.atlas.is_complete() }
 
+// Only a complete check tells a walk anything.
+pub fn if_complete(check: Check?) -> read Check? {
+  if check is some(begun) and begun.is_complete() { begun } else { none }
+}
+
+pub spec fn is_complete_check(check: Check?) -> Bool {
+  check is some(begun) and begun.is_complete()
+}
+
 pub spec fn Check.budget(self) -> Budget { @judge.atlas.budget }
 
 // The whole budget is spent, and some region still leads to one that hasn't been explored.

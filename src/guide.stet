@@ -1,8 +1,7 @@
 // Leads the designer along a route, one step at a time.
-import ./dead_ends { DeadEnd }
 import ./level { Direction, Level }
+import ./outlook { Outlook }
 import ./rules { AnyRoute, Position, ends_by_spoiling, leads_to_dead_end, leads_to_exit, step }
-import ./survey { Survey }
 
 pub type Goal = exit | dead_end
 
@@ -36,17 +35,13 @@ pub spec fn Guide.holds_from(self, level: Level, from: Position) -> Bool {
 
 // It keeps her waiting only while it's too early to say, and gives up only once the search has
 // ended without finding a route, and the check has none either.
-pub spec fn Guide.agrees_with(
-  self,
-  survey: Survey,
-  dead_end: DeadEnd?,
-  checked_route: List<Direction>?,
-) -> Bool {
+pub spec fn Guide.agrees_with(self, outlook: Outlook) -> Bool {
   match self {
-    :planning(:exit) => survey.verdict() is none
-    :planning(:dead_end) => dead_end is none
-    :no_route(:exit) => survey.verdict() is some(:hopeless | :unknown) and checked_route is none
-    :no_route(:dead_end) => dead_end is some(:nowhere | :unknown)
+    :planning(:exit) => outlook.survey.verdict() is none
+    :planning(:dead_end) => outlook.dead_end is none
+    :no_route(:exit) =>
+      outlook.survey.verdict() is some(:hopeless | :unknown) and outlook.checked_route is none
+    :no_route(:dead_end) => outlook.dead_end is some(:nowhere | :unknown)
     :off | :leading(_, _, _) | :into_trap(_) => true
   }
 }
@@ -56,37 +51,29 @@ pub spec fn Guide.goal(self) -> Goal? {
 }
 
 // Picks a route from what's known so far, or keeps planning if it's too early.
-pub fn plan(
-  goal: Goal,
-  survey: Survey,
-  dead_end: DeadEnd?,
-  checked_route: List<Direction>?,
-) -> Guide {
-  proved require if dead_end is some(found) {
-    found.holds_from(survey.graph.level.value, survey.graph.origin())
-  }
-
-  proved require if checked_route is some(route) {
-    leads_to_exit(survey.graph.level.value, survey.graph.origin(), route)
-  }
-
-  claim result.holds_from(survey.graph.level.value, survey.graph.origin())
-  claim result.agrees_with(survey, dead_end, checked_route) and result.goal() == goal
+pub fn plan(goal: Goal, outlook: Outlook) -> Guide {
+  claim result.holds_from(outlook.level(), outlook.position())
+  claim result.agrees_with(outlook) and result.goal() == goal
 
   match goal {
-    :exit => match survey.route_to_exit() {
+    :exit => match outlook.survey.route_to_exit() {
       some(route) => :leading(goal, route, true)
-      none if not survey.is_finished() => :planning(goal)
-      none if checked_route is some(route) => :leading(goal, route, false)
+      none if not outlook.survey.is_finished() => :planning(goal)
+      none if outlook.checked_route is some(route) => :leading(goal, route, false)
       none => :no_route(goal)
     }
-    :dead_end => match dead_end {
+    :dead_end => match outlook.dead_end {
       some(:nearest(route)) => :leading(goal, route, true)
       some(:nearest_known(route)) => :leading(goal, route, false)
       some(:nowhere | :unknown) => :no_route(goal)
       none => :planning(goal)
     }
   }
+}
+
+// A request that has no route yet is tried again. A route that she has been given stays as it is.
+pub fn Guide.revise(edit self, outlook: Outlook) {
+  if self is :planning(goal) | :no_route(goal) { self = plan(goal, outlook) }
 }
 
 pub fn Guide.route(self) -> [Direction] {

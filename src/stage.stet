@@ -13,7 +13,7 @@ pub type Stage = walking(Walk) | no_level(problem: Text, Bookmark)
 // there's no level, it keeps them all.
 pub spec fn Stage.resumes(self, bookmark: Bookmark) -> Bool {
   match self {
-    :walking(walk) => walk.survey.budget == bookmark.budget
+    :walking(walk) => walk.budget() == bookmark.budget
       and walk.moves.is_prefix_of(bookmark.moves)
       and if bookmark.moves.get(walk.moves.size) is some(next) {
         step(walk.level.value, walk.position(), next) is none
@@ -24,7 +24,7 @@ pub spec fn Stage.resumes(self, bookmark: Bookmark) -> Bool {
 
 pub spec fn Stage.budget(self) -> Budget {
   match self {
-    :walking(walk) => walk.survey.budget
+    :walking(walk) => walk.budget()
     :no_level(_, bookmark) => bookmark.budget
   }
 }
@@ -54,7 +54,7 @@ pub fn Stage.bookmark(self) -> Bookmark {
   claim @resumes(result) and if self is :walking(walk) { result.moves == walk.moves }
 
   match self {
-    :walking(walk) => Bookmark { moves: copy walk.moves, budget: walk.survey.budget }
+    :walking(walk) => Bookmark { moves: copy walk.moves, budget: walk.budget() }
     :no_level(_, bookmark) => bookmark
   }
 }

@@ -147,8 +147,8 @@ fn lamp_panel(walk: Walk) {
     ui.label(lamp.bulb[1], style: style)
     ui.label("Exit      {wording.exit_distance(walk)}")
     ui.label("Dead end  {wording.dead_end_distance(walk)}")
-    ui.label("Explored  {walk.survey.graph.explored.with_commas()}")
-    ui.label("Budget    {walk.survey.budget.with_commas()}")
+    ui.label("Explored  {walk.outlook.survey.graph.explored.with_commas()}")
+    ui.label("Budget    {walk.budget().with_commas()}")
   })
 }
 

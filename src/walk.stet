@@ -1,13 +1,13 @@
 // A walk through one version of a level, with all that has been found out along the way. An edited
 // level gets a new Walk, so no verdict can outlive the level that it's about.
 import ./budget { Budget }
-import ./check { Check }
-import ./dead_ends { DeadEnd, find_dead_end }
+import ./check { Check, if_complete, is_complete_check }
 import ./guide { Goal, Guide, guide_keeps_up, plan }
 import ./level { Direction, Level }
+import ./outlook { Outlook }
 import ./rules {
-  Position, hopeless_stays_hopeless, is_hopeless, is_reachable, leads_to_exit, start_is_reachable,
-  step, step_is_a_walk,
+  Position, hopeless_stays_hopeless, is_hopeless, is_reachable, start_is_reachable, step,
+  step_is_a_walk,
 }
 import ./survey { Survey, Verdict, is_beyond_budget, is_true_of }
 
@@ -22,12 +22,8 @@ pub type Walk {
   pub readonly moves: List<Direction> = [],
   // The start, and then the position after each move.
   pub readonly trail: List<Visit>,
-  // These four are about the current position. The dead end is none until the survey has finished.
-  pub readonly survey: Survey,
-  pub readonly dead_end: DeadEnd? = none,
-  // A complete check's route to an exit, for when the survey runs out without finding one. It's
-  // slow to work out on a large map, so it's kept for as long as she follows it.
-  pub readonly checked_route: List<Direction>? = none,
+  // These two are about the current position.
+  pub readonly outlook: Outlook,
   pub readonly guide: Guide = :off,
   probe: Probe? = none,
   // The check of the whole level. Once it's complete, it gives every verdict on the trail.
@@ -41,37 +37,30 @@ pub type Walk {
   claim stays_spoiled(@trail)
   claim every visit in @trail {
     if visit.verdict == :unknown {
-      is_beyond_budget(@level.value, visit.position, @survey.budget)
+      is_beyond_budget(@level.value, visit.position, @outlook.survey.budget)
     }
   }
-  claim @survey.is_about(@level.value, @trail[@moves.size].position)
-  claim lamp_agrees_with(@trail[@moves.size].verdict, @survey)
-  claim (@dead_end is not none) == @survey.is_finished()
-  claim if @dead_end is some(:unknown | :nearest_known(_)) { @survey.has_run_out() }
-  claim if @dead_end is some(found) { found.holds_from(@level.value, @trail[@moves.size].position) }
+  claim @outlook.survey.is_about(@level.value, @trail[@moves.size].position)
+  claim lamp_agrees_with(@trail[@moves.size].verdict, @outlook.survey)
   claim @guide.holds_from(@level.value, @trail[@moves.size].position)
-  claim @guide.agrees_with(@survey, @dead_end, @checked_route)
+  claim @guide.agrees_with(@outlook)
   claim if @probe is some(probe) {
     probe.at < @moves.size
       and probe.survey.is_about(@level.value, @trail[probe.at].position)
-      and probe.survey.budget == @survey.budget
+      and probe.survey.budget == @outlook.survey.budget
       and @trail[probe.at].verdict is none
       and not probe.survey.is_finished()
   }
   claim every visit in @trail { is_reachable(@level.value, visit.position) }
   claim if @check is some(check) { check.level() == @level.value }
-  claim if @check is some(check) and check.is_complete() {
+  claim if is_complete_check(@check) {
     every visit in @trail { visit.verdict is some(:attainable | :hopeless) }
   }
-  claim if @checked_route is some(route) {
-    leads_to_exit(@level.value, @trail[@moves.size].position, route)
-  }
   // After a complete check, she's never told that the exit is attainable and then refused a route.
-  claim if @check is some(check)
-      and check.is_complete()
-      and @trail[@moves.size].verdict == :attainable {
-        @guide != :no_route(:exit) and (@survey.verdict() != :unknown or @checked_route is not none)
-      }
+  claim if is_complete_check(@check) and @trail[@moves.size].verdict == :attainable {
+    @guide != :no_route(:exit)
+      and (@outlook.survey.verdict() != :unknown or @outlook.checked_route is not none)
+  }
 
 // Once a position is known to be hopeless, no later one is in doubt.
 spec fn stays_spoiled(trail: [Visit]) -> Bool {
@@ -89,16 +78,14 @@ spec fn lamp_agrees_with(lamp: Verdict?, survey: Survey) -> Bool {
 
 pub spec fn Walk.is_unjudged(self) -> Bool {
   @trail.all(visit => visit.verdict is none)
-    and @survey.graph.explored == 0
-    and @dead_end is none
-    and @checked_route is none
+    and @outlook.is_blank()
     and @guide is :off
     and @probe is none
     and @check is none
 }
 
 pub fn Walk.new(take level: Level, budget: Budget) -> Walk {
-  claim result.level.value == level and result.survey.budget == budget
+  claim result.level.value == level and result.budget() == budget
   claim result.moves.is_empty() and result.is_unjudged()
 
   start = Position.start(level)
@@ -107,16 +94,18 @@ pub fn Walk.new(take level: Level, budget: Budget) -> Walk {
   Walk {
     level: frozen,
     trail: [Visit { position: start }],
-    survey: Survey.new(frozen, start, budget),
+    outlook: Outlook.new(frozen, start, budget),
   }
 }
+
+pub fn Walk.budget(self) -> Budget { @outlook.survey.budget }
 
 pub fn Walk.position(self) -> read Position { @trail[@moves.size].position }
 
 // Returns none while the current position is still being judged.
 pub fn Walk.lamp(self) -> Verdict? {
   claim is_true_of(result, @level.value, @position())
-  claim if result == :unknown { @survey.has_run_out() }
+  claim if result == :unknown { @outlook.survey.has_run_out() }
 
   @trail[@moves.size].verdict
 }
@@ -125,7 +114,7 @@ pub fn Walk.lamp(self) -> Verdict? {
 pub fn Walk.go(edit self, move: Direction) -> ignorable Bool {
   claim result == (step(@level.value, (old self).position(), move) is not none)
   claim @moves == if result { old @moves + [move] } else { old @moves }
-  claim @level == old @level and @survey.budget == old @survey.budget
+  claim @level == old @level and @budget() == (old self).budget()
   claim if (old self).is_unjudged() { @is_unjudged() }
   claim if old @guide is :leading(goal, route, is_shortest) and route.first() == move {
     result and @guide == :leading(goal, route[1..], is_shortest)
@@ -143,39 +132,32 @@ pub fn Walk.go(edit self, move: Direction) -> ignorable Bool {
   proof step_is_a_walk(@level.value, @position(), move)
   proof hopeless_stays_hopeless(@level.value, @position(), move)
   proof guide_keeps_up(@guide, @level.value, @position(), move)
-  verdict: Verdict? = if @lamp() == :hopeless { :hopeless } else { @checked_verdict(position) }
-
-  @survey = Survey.new(@level, position, @survey.budget)
-  @dead_end = none
-  @checked_route = if @checked_route is some(route) and route.first() == move {
-    copy route[1..]
+  verdict: Verdict? = if @lamp() == :hopeless {
+    :hopeless
   } else {
-    none
+    if_complete(@check)?.verdict_on(position)
   }
 
+  @outlook = @outlook.after(move, position)
   @guide = @guide.after(move)
   @trail.push(Visit { position, verdict })
   @moves.push(move)
   true
 }
 
-fn Walk.checked_verdict(self, position: Position) -> Verdict? {
-  if @check is some(check) and check.is_complete() { check.verdict_on(position) } else { none }
-}
-
 // Takes back all but the first `steps` moves.
 pub fn Walk.go_back_to(edit self, steps: Size) {
   require steps <= @moves.size
   claim @moves == (old @moves)[..steps] and @position() == (old @trail)[steps].position
-  claim @level == old @level and @survey.budget == old @survey.budget
+  claim @level == old @level and @budget() == (old self).budget()
   claim (@lamp() == :hopeless) == ((old @trail)[steps].verdict == :hopeless)
 
-  @survey_from(steps, @survey.budget)
+  @survey_from(steps, @budget())
 }
 
 // Definite verdicts stand, since they don't depend on the budget.
 pub fn Walk.set_budget(edit self, budget: Budget) {
-  claim @survey.budget == budget and @moves == old @moves
+  claim @budget() == budget and @moves == old @moves
   claim every at, visit in old @trail {
     if visit.verdict is some(:attainable | :hopeless) { @trail[at].verdict == visit.verdict }
   }
@@ -188,16 +170,14 @@ fn Walk.survey_from(edit self, steps: Size, budget: Budget) {
 
   @moves.truncate(steps)
   @trail.truncate(steps + 1)
-  if budget != @survey.budget {
+  if budget != @outlook.survey.budget {
     for edit visit in @trail {
       if visit.verdict == :unknown { visit.verdict = none }
     }
   }
 
   if @trail[steps].verdict == :unknown { @trail[steps].verdict = none }
-  @survey = Survey.new(@level, @trail[steps].position, budget)
-  @dead_end = none
-  @checked_route = none
+  @outlook = Outlook.new(@level, @trail[steps].position, budget)
   @guide = :off
   @probe = none
 }
@@ -205,7 +185,7 @@ fn Walk.survey_from(edit self, steps: Size, budget: Budget) {
 pub fn Walk.lead_to(edit self, goal: Goal) {
   claim @guide.goal() == goal
 
-  @guide = plan(goal, @survey, @dead_end, @checked_route)
+  @guide = plan(goal, @outlook)
 }
 
 // Goes back to the start and offers a route into the finding with this number, if that's a trap.
@@ -231,21 +211,20 @@ pub fn Walk.has_finished_check(self) -> Bool { @check is some(check) and check.i
 
 // Does a little more of the check, and starts it with this budget if there's none.
 pub fn Walk.advance_check(edit self, budget: Budget, effort: Size) {
-  claim @level == old @level and @moves == old @moves and @survey.budget == old @survey.budget
+  claim @level == old @level and @moves == old @moves and @budget() == (old self).budget()
 
   if @has_finished_check() { return }
 
   var check = @check.take() else Check.new(@level, budget)
   check.advance(effort)
-  if check.is_complete() { @settle_by(check) }
-  @check = check
+  if check.is_complete() { @settle_by(check) } else { @check = check }
 }
 
-fn Walk.settle_by(edit self, check: Check) {
+// Takes in a check that has just become complete.
+fn Walk.settle_by(edit self, take check: Check) {
   require check.is_complete()
   proved require check.level() == @level.value
-  claim every visit in @trail { visit.verdict is some(:attainable | :hopeless) }
-  claim if @lamp() == :attainable and @survey.verdict() == :unknown { @checked_route is not none }
+  claim is_complete_check(@check)
 
   prove every later in 0..@trail.size {
     every earlier in 0..later {
@@ -268,18 +247,13 @@ fn Walk.settle_by(edit self, check: Check) {
     @trail[at].verdict = check.verdict_on(@trail[at].position)
   }
 
-  // The lamp may now know more than the survey that has just finished.
-  if @trail[@moves.size].verdict == :hopeless and @dead_end is not none { @dead_end = :nearest([]) }
-
-  if @survey.verdict() == :unknown {
-    @checked_route = check.route_to_exit(@trail[@moves.size].position)
-  }
-
-  if @guide is :no_route(goal) { @guide = plan(goal, @survey, @dead_end, @checked_route) }
+  @check = check
+  @outlook.advance(effort: 0, lamp: @trail[@moves.size].verdict, check: @check)
+  @guide.revise(@outlook)
 }
 
 pub fn Walk.discard_incomplete_check(edit self) {
-  if @check is some(check) and not check.is_complete() { @check = none }
+  if if_complete(@check) is none { @check = none }
 }
 
 // When the level became impossible to finish. Steps count from 1.
@@ -303,12 +277,10 @@ pub fn Walk.blame(self) -> Blame? {
   }
 
   claim if result is some(:step_or_earlier(number)) {
-    is_beyond_budget(@level.value, @trail[number - 1].position, @survey.budget)
+    is_beyond_budget(@level.value, @trail[number - 1].position, @budget())
   }
 
-  claim if @check is some(check) and check.is_complete() {
-    result is none | some(:from_the_start | :step(_))
-  }
+  claim if is_complete_check(@check) { result is none | some(:from_the_start | :step(_)) }
 
   first = try @first_hopeless()
   if first == 0 { return :from_the_start }
@@ -326,8 +298,7 @@ pub fn Walk.rewind(edit self) {
 
   // Where it's in doubt, it lands on the last position before any that's known to be hopeless.
   claim if (old self).blame() is some(:step_or_earlier(number)) {
-    @moves == (old @moves)[..number - 1]
-      and is_beyond_budget(@level.value, @position(), @survey.budget)
+    @moves == (old @moves)[..number - 1] and is_beyond_budget(@level.value, @position(), @budget())
   }
 
   claim if (old self).blame() is some(:step(_) | :step_or_earlier(_)) {
@@ -341,23 +312,26 @@ pub fn Walk.rewind(edit self) {
 
 pub fn Walk.is_exploring(self) -> Bool {
   claim result
-    == (@lamp() is none or @dead_end is none or @guide is :planning(_) or @blame() == :searching)
+    == (@lamp() is none
+      or @outlook.dead_end is none
+      or @guide is :planning(_)
+      or @blame() == :searching)
 
-  @dead_end is none or @blame() == :searching
+  @outlook.dead_end is none or @blame() == :searching
 }
 
 // A limit on how many positions may still be explored, if she stays where she is.
 pub spec fn Walk.work_left(self) -> Int {
-  budget = @survey.budget
+  budget = @budget()
   unjudged = @trail.sum(visit => if visit.verdict is none { budget } else { 0 })
   probed = if @probe is some(probe) { probe.survey.graph.explored } else { 0 }
-  budget - @survey.graph.explored + unjudged - probed
+  budget - @outlook.survey.graph.explored + unjudged - probed
 }
 
 // Explores up to `effort` positions, from the current one until that's settled, and then from
 // earlier ones if there's a step to blame.
 pub fn Walk.explore(edit self, effort: Size) {
-  claim @moves == old @moves and @survey.budget == old @survey.budget
+  claim @moves == old @moves and @budget() == (old self).budget()
 
   // A request for a route is answered, and never just dropped.
   claim @guide.goal() == (old @guide).goal()
@@ -366,7 +340,7 @@ pub fn Walk.explore(edit self, effort: Size) {
   claim terminates
   claim if (old self).is_exploring() and effort > 0 { 0 <= @work_left() < (old self).work_left() }
 
-  if @dead_end is none {
+  if @outlook.dead_end is none {
     @explore_ahead(effort)
   } else if @blame() == :searching {
     @explore_behind(effort)
@@ -374,24 +348,12 @@ pub fn Walk.explore(edit self, effort: Size) {
 }
 
 fn Walk.explore_ahead(edit self, effort: Size) {
-  require @dead_end is none
+  require @outlook.dead_end is none
 
-  @survey.advance(effort)
-  lamp = @trail[@moves.size].verdict else @survey.verdict()
-  @trail[@moves.size].verdict = lamp
-  if @survey.is_finished() {
-    // The lamp may know more than this survey, if the budget has been lowered.
-    @dead_end = if lamp == :hopeless { :nearest([]) } else { find_dead_end(@survey.graph) }
-  }
-
-  if @survey.verdict() == :unknown
-      and @checked_route is none
-      and @check is some(check)
-      and check.is_complete() {
-    @checked_route = check.route_to_exit(@trail[@moves.size].position)
-  }
-
-  if @guide is :planning(goal) { @guide = plan(goal, @survey, @dead_end, @checked_route) }
+  lamp = @trail[@moves.size].verdict
+  @outlook.advance(effort, lamp, @check)
+  @trail[@moves.size].verdict = lamp else @outlook.survey.verdict()
+  @guide.revise(@outlook)
 }
 
 fn Walk.explore_behind(edit self, effort: Size) {
@@ -410,7 +372,7 @@ fn Walk.explore_behind(edit self, effort: Size) {
 fn Walk.mark_hopeless_from(edit self, first: Size) {
   proved require first < @trail.size and is_hopeless(@level.value, @trail[first].position)
   proved require @trail[first].verdict is none and @probe is none
-  claim @work_left() <= (old self).work_left() - @survey.budget
+  claim @work_left() <= (old self).work_left() - @budget()
 
   prove every at in first..@trail.size { is_hopeless(@level.value, @trail[at].position) } by {
     no_step_restores_hope(self, first, at)
@@ -429,7 +391,7 @@ fn Walk.next_probe(self) -> Probe? {
   if start == end { return none }
 
   middle = (start + end) / 2
-  Probe { at: middle, survey: Survey.new(@level, @trail[middle].position, @survey.budget) }
+  Probe { at: middle, survey: Survey.new(@level, @trail[middle].position, @budget()) }
 }
 
 proof fn no_step_restores_hope(walk: Walk, from: Size, to: Size) {

@@ -63,7 +63,7 @@ test "a hopeless position is still a dead end when the budget is lowered" {
   var walk = hurried_walk("@...#*", "")
   walk.set_budget(1)
   walk.settle()
-  expect walk.lamp() == :hopeless and walk.dead_end == :nearest([])
+  expect walk.lamp() == :hopeless and walk.outlook.dead_end == :nearest([])
 }
 
 test "the lamp and the blame agree with the plain model, however she hurries" (seed: u64) {
@@ -111,15 +111,15 @@ test "the dead end still uses the walking budget, but the route to the exit does
   var walk = hurried_walk("*....@....>.", "", budget: 3)
   walk.finish_check()
   walk.lead_to(:exit)
-  expect walk.lamp() == :attainable and walk.survey.distance_to_exit() is none
-  expect walk.dead_end == :unknown and walk.guide == :leading(:exit, moves("<<<<<"), false)
+  expect walk.lamp() == :attainable and walk.outlook.survey.distance_to_exit() is none
+  expect walk.outlook.dead_end == :unknown and walk.guide == :leading(:exit, moves("<<<<<"), false)
 }
 
 test "a position that the check finds hopeless is a dead end" {
   var walk = hurried_walk("@....#*", "", budget: 2)
   walk.lead_to(:dead_end)
   walk.finish_check()
-  expect walk.dead_end == :nearest([]) and walk.guide == :leading(:dead_end, [], true)
+  expect walk.outlook.dead_end == :nearest([]) and walk.guide == :leading(:dead_end, [], true)
 }
 
 test "an incomplete check settles nothing, and only such a check is discarded" {

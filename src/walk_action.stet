@@ -16,7 +16,7 @@ pub type WalkAction =
 
 // Returns a notice, if there's something to say.
 pub fn WalkAction.perform(self, edit walk: Walk) -> Text? {
-  claim walk.level == old walk.level and walk.survey.budget == old walk.survey.budget
+  claim walk.level == old walk.level and walk.budget() == (old walk).budget()
 
   // A route is followed key for key, and what's left of it stays on show.
   claim if self is :follow_guide and (old walk.guide).route().first() is some(move) {

@@ -1,6 +1,6 @@
 // What the tool says about a walk, and about a check.
 import ./budget { BudgetKind }
-import ./check { Check, Finding }
+import ./check { Check, Finding, is_complete_check }
 import ./dead_ends { DeadEnd }
 import ./guide { Goal }
 import ./level { Direction, Level, Tile }
@@ -61,7 +61,7 @@ pub fn reloaded(steps_retraced: Size, steps_before: Size) -> Text {
 }
 
 pub fn situation(walk: Walk) -> Text {
-  claim if result.starts_with("The budget ran out") { walk.survey.has_run_out() }
+  claim if result.starts_with("The budget ran out") { walk.outlook.survey.has_run_out() }
 
   if is_at_exit(walk.level.value, walk.position()) {
     return "You reached the exit in {steps(walk.moves.size)}."
@@ -96,14 +96,14 @@ pub fn guidance(walk: Walk) -> Text? {
       "Shortest route to {goal_name(goal)}: {steps(route.size)}. Space takes the next."
     :leading(goal, route, false) => "A route to {goal_name(goal)}: {steps(route.size)}, maybe not the shortest. Space takes the next."
     :no_route(:exit) if walk.lamp() == :hopeless => "No route reaches the exit. {situation(walk)}"
-    :no_route(:dead_end) if walk.dead_end == :nowhere =>
+    :no_route(:dead_end) if walk.outlook.dead_end == :nowhere =>
       "There's no dead end. Whatever you do from here, the exit stays attainable."
     :no_route(goal) => "The budget ran out before a route to {goal_name(goal)} was found."
   }
 }
 
 spec fn gives_true_reason(text: Str, walk: Walk) -> Bool {
-  (text.starts_with("The budget ran out") and walk.survey.has_run_out())
+  (text.starts_with("The budget ran out") and walk.outlook.survey.has_run_out())
     or (text.starts_with("No route reaches the exit.")
       and is_hopeless(walk.level.value, walk.position()))
     or (text.starts_with("There's no dead end.")
@@ -138,30 +138,32 @@ table goal_name(goal: Goal) -> Str {
 }
 
 pub fn exit_distance(walk: Walk) -> Text {
-  claim (walk.survey.distance_to_exit() is some(distance) and result == distance_away(distance))
-    or (walk.checked_route is some(route) and result == "within {steps(route.size)}")
+  claim (walk.outlook.survey.distance_to_exit() is some(distance)
+      and result == distance_away(distance))
+    or (walk.outlook.checked_route is some(route) and result == "within {steps(route.size)}")
     or (result == "out of reach" and is_hopeless(walk.level.value, walk.position()))
     or (result == "not found in budget"
-      and walk.survey.has_run_out()
-      and not (walk.check is some(check) and check.is_complete()))
+      and walk.outlook.survey.has_run_out()
+      and not is_complete_check(walk.check))
     or (result == "…" and walk.is_exploring())
 
-  if walk.survey.distance_to_exit() is some(distance) { return distance_away(distance) }
+  if walk.outlook.survey.distance_to_exit() is some(distance) { return distance_away(distance) }
   if walk.lamp() == :hopeless { return "out of reach" }
-  if not walk.survey.is_finished() { return "…" }
-  route = walk.checked_route else return "not found in budget"
+  if not walk.outlook.survey.is_finished() { return "…" }
+  route = walk.outlook.checked_route else return "not found in budget"
   "within {steps(route.size)}"
 }
 
 pub fn dead_end_distance(walk: Walk) -> Text {
-  claim (walk.dead_end is some(:nearest(route)) and result == distance_away(route.size))
-    or (walk.dead_end is some(:nearest_known(route)) and result == "within {steps(route.size)}")
+  claim (walk.outlook.dead_end is some(:nearest(route)) and result == distance_away(route.size))
+    or (walk.outlook.dead_end is some(:nearest_known(route))
+      and result == "within {steps(route.size)}")
     or (result == "none from here"
       and DeadEnd.nowhere.holds_from(walk.level.value, walk.position()))
-    or (result == "not found in budget" and walk.survey.has_run_out())
+    or (result == "not found in budget" and walk.outlook.survey.has_run_out())
     or (result == "…" and walk.is_exploring())
 
-  match walk.dead_end else return "…" {
+  match walk.outlook.dead_end else return "…" {
     :nearest(route) => distance_away(route.size)
     :nearest_known(route) => "within {steps(route.size)}"
     :nowhere => "none from here"
