@@ -41,7 +41,7 @@ fn latin_1_level(map: Str) -> List<u8> { concat(["; caf", [0xe9], "\n{map}\n"]) 
 test "Ctrl-S only asks about another program's edit, however often it's pressed" {
   var desk = Desk.new("@.*\n", typed: "a")
   edit_elsewhere("@..*\n")
-  reload(edit desk.app, "level.txt")
+  catch_up(edit desk.app, "level.txt")
   for keys in [ctrl_s.repeat(2), ctrl_s.repeat(1)] {
     screen = desk.press(keys)
     expect Fs.files["level.txt"] == "@..*\n" and screen.contains(question)
@@ -157,7 +157,7 @@ test "her draft, or another's edit, is lost only by answering a question that's 
       }
     }
 
-    reload(edit desk.app, "level.txt")
+    catch_up(edit desk.app, "level.txt")
     expect (desk.app.draft is none) == (is_saved or is_discarded)
   }
 }
@@ -188,7 +188,7 @@ test "an edit is replaced just when Ctrl-R answers a question about those very b
 
     // The keys may come before the regular reload, and several may come at once.
     keys = ["", ctrl_r, ctrl_s, ctrl_s, ctrl_s][rng.below(5)].repeat(1 + rng.below(3))
-    if keys.is_empty() or rng.below(2) == 0 { reload(edit desk.app, "level.txt") }
+    if keys.is_empty() or rng.below(2) == 0 { catch_up(edit desk.app, "level.txt") }
     screen = desk.press(keys)
 
     if asked_about != version { asked_about = none }

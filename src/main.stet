@@ -44,7 +44,7 @@ fn run_on_screen(edit app: App, path: Path) -> (ui.Ending, SignalKind?) {
       ui.Options { uses_mouse: false, uses_alt: false },
       (edit provider) => with ui.View = edit provider {
         view.show(edit app, path)
-        if ui.every("reload", reload_period) { level_file.reload(edit app, path) }
+        if ui.every("reload", reload_period) { level_file.catch_up(edit app, path) }
       },
     )
   })
