@@ -97,20 +97,3 @@ fn save_over(edit app: App, path: Path, take contents: List<u8>?) {
 }
 
 fn not_saved(error: io.Error) -> Notice { :news("Not saved: {error}") }
-
-// Keeps a draft beside the level, as the first of .draft, .draft2 and so on that's free.
-pub fn keep_draft(path: Path, source: Str) {
-  // It never changes a file that's already there.
-  claim never uses files except [io.save_new]
-
-  var number = 1
-  loop {
-    name: Path = if number == 1 { "{path}.draft" } else { "{path}.draft{number}" }
-    io.save_new(name, source) catch io.Error { reason: :exists, .. } {
-      number += 1
-      continue
-    }
-
-    return
-  }
-}

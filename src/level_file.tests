@@ -2,7 +2,6 @@
 import random
 import sim
 import system { FakeDisk }
-import tasks
 import extra/term_ui as ui
 import ./view
 
@@ -215,11 +214,4 @@ test "whatever fails during a save, the file is whole, and the draft closes only
   Disk.restart(Sim.below(9))  // The power fails.
   text = io.read_text("level.txt")
   expect text == "@#..*\n" or (text == "@...*\n" and not is_closed)
-}
-
-test "drafts that are kept at the same time each get a name of their own" {
-  io.save("level.txt.draft", "older")
-  _ = tasks.all(() => keep_draft("level.txt", "one"), () => keep_draft("level.txt", "other"))
-  drafts = ["2", "3"].map(number => io.read_text("./level.txt.draft{number}"))
-  expect drafts.sorted() == ["one", "other"] and Fs.files["level.txt.draft"] == "older"
 }

@@ -4,7 +4,6 @@
 import cli
 import file_changes { Snapshot }
 import io
-import printf
 import screen_io { ScreenIo }
 import sockets
 import system
@@ -15,6 +14,7 @@ import ./app { App }
 import ./budget { Budget, BudgetKind }
 import ./level_file
 import ./report
+import ./rescue { rescue_draft }
 import ./view
 
 // Walk a dungeon level, and see the moment that it becomes impossible to finish.
@@ -30,7 +30,7 @@ Options is cli.Cli { level as "LEVEL", budget as "-b --budget" }
 // A file is only ever replaced by `save` and `replace_edit`, whose own claims say when.
 claim never uses files except [files.read, Snapshot.replace_if_unchanged, io.save_new]
 claim never uses Snapshot.replace_if_unchanged except [level_file.save, level_file.replace_edit]
-claim never uses io.save_new except [level_file.keep_draft]
+claim never uses io.save_new except [rescue.keep_draft]
 
 // How long the program has to finish after a signal such as SIGTERM.
 const time_to_stop = 5s
@@ -48,22 +48,6 @@ fn run_on_screen(edit app: App, path: Path) -> (ui.Ending, SignalKind?) {
       },
     )
   })
-}
-
-// Prints a changed draft, and keeps it in a file too if there may be no terminal to read it on.
-fn rescue_draft(app: App, path: Path, received: SignalKind?) {
-  draft = app.draft else return
-  if not draft.editor.is_changed() { return }
-
-  // A terminal can go without a signal, as it does if SIGHUP is ignored.
-  if received == :hup or not Terminal.is_terminal(:output) {
-    level_file.keep_draft(path, draft.editor.source()) catch e {
-      Log.line("walk: can't keep the draft: {e}")
-    }
-  }
-
-  Console.print("The level wasn't saved. Here's your draft:")
-  for line in draft.editor.source().lines() { Console.print(printf.replace_control_chars(line)) }
 }
 
 // Returns the exit code.
