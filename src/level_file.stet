@@ -11,7 +11,7 @@ fn read_contents(path: Path) -> List<u8>? {
     fail io.error(path, if details.kind is :folder { :is_folder } else { :not_file })
   }
 
-  file_changes.snapshot(path).bytes
+  io.read(path) catch io.Error { reason: :missing, .. } { none }
 }
 
 fn text_in(contents: List<u8>?, path: Path) -> Str {
