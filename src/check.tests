@@ -41,7 +41,7 @@ test "a check whose budget runs out lists the traps that are certain, and nothin
 
 fn spot_of(game: Game) -> Spot { at(game.column, game.row) }
 
-// The ticket's definitions, tried on every game and every tile.
+// README.md's definitions of a trap and of what's unreached, tried on every game and every tile.
 fn model_findings(text: Str) -> List<Finding> {
   games = Game.new(text).continuations().map(((game, _)) => game)
   winnable = Game.new(text).winnable_continuations()

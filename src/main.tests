@@ -4,6 +4,7 @@ import system { FakeDisk, FakeEnv, FakeLog, FakeStdin, FakeStdout }
 import tasks
 import unix { FakeTerminal }
 import extra/tui
+import ./keyboard { ctrl_c, ctrl_k, ctrl_o, ctrl_r, ctrl_s, enter, pasted, right }
 
 fn disk_with_level() -> FakeDisk {
   var disk = FakeDisk.new()
@@ -38,7 +39,7 @@ test "q quits, and the terminal is put back" {
 
 test "Ctrl-C isn't a success" {
   run_as_written()
-  Stdin.after(1s, "\x03")
+  Stdin.after(1s, ctrl_c)
   expect main() == 130
 }
 
@@ -153,12 +154,9 @@ test "an edit is noticed while a key is held down, or the help is open" {
   expect code == 0
 }
 
-const ctrl_r = "\x12"
-const ctrl_s = "\x13"
-
 test "an edit on the screen is saved, and the level is judged again" {
   run_as_written()
-  Stdin.after(1s, "e\x1b[C#{ctrl_s}")
+  Stdin.after(1s, "e{right}#{ctrl_s}")
   Stdin.after(2s, "q")
   expect main() == 0 and Fs.files["level.txt"] == ".<@#*\n"
   expect last_screen().contains(each("verdicts were discarded", "HOPELESS"))
@@ -167,14 +165,14 @@ test "an edit on the screen is saved, and the level is judged again" {
 test "lines that are inserted, deleted and pasted are saved" {
   run_as_written()
   Fs.files["level.txt"] = copy "@.*\n###\n".bytes
-  Stdin.after(1s, "e\x0f; hi\r\r\x0b\x1b[200~.a\n.A\x1b[201~{ctrl_s}")
+  Stdin.after(1s, "e{ctrl_o}; hi{enter}{enter}{ctrl_k}{pasted(".a\n.A")}{ctrl_s}")
   Stdin.after(2s, "q")
   expect main() == 0 and Fs.files["level.txt"] == "; hi\n@.*\n.a\n.A\n"
 }
 
 test "a save asks before it replaces another program's edit" {
   run_as_written()
-  Stdin.after(1s, "e\x1b[C#")
+  Stdin.after(1s, "e{right}#")
   Stdin.after(2100ms, ctrl_s)
   Stdin.after(4s, "{ctrl_r}q")
   (code, _) = tasks.all(
@@ -193,8 +191,8 @@ test "a save asks before it replaces another program's edit" {
 test "a draft that can't be saved stays open, and is printed after Ctrl-C" {
   run_as_written()
   Fs.free_bytes = 0
-  Stdin.after(1s, "e\x1b[C#{ctrl_s}")
-  Stdin.after(2s, "\x03")
+  Stdin.after(1s, "e{right}#{ctrl_s}")
+  Stdin.after(2s, ctrl_c)
   expect main() == 130 and Fs.files["level.txt"] == ".<@.*\n"
   expect last_screen().contains("Not saved") and Stdout.out.contains("your draft:\n.<@#*\n")
 }
@@ -202,7 +200,7 @@ test "a draft that can't be saved stays open, and is printed after Ctrl-C" {
 // Opens the editor on `@.*`, types over the dot, and closes the terminal.
 fn type_and_hang_up(typed: Str) {
   Fs.files["level.txt"] = copy "@.*\n".bytes
-  Stdin.after(1s, "e\x1b[C{typed}")
+  Stdin.after(1s, "e{right}{typed}")
   Signals.after(2s, :hup)
   _ = main()
 }

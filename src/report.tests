@@ -1,6 +1,7 @@
 import system { FakeStdout }
 import ./helpers { moves_in }
 import ./model { Game }
+import ./samples { cloister, crypt, keep }
 
 with Stdout, Console = FakeStdout.new()
 
@@ -76,23 +77,19 @@ test "a route is never cut short" {
     == (3, "Exit: attainable\nTrap: line 123, column 2, down: ROUTE\nComplete.\n")
 }
 
-const cloister: [u8] = embed "../levels/cloister.txt"
-const crypt: [u8] = embed "../levels/crypt.txt"
-const keep: [u8] = embed "../levels/keep.txt"
-
 test "the Cloister is sound" {
-  expect report_on(cloister.utf8_lossy()) == (0, "Exit: attainable\nComplete.\n")
+  expect report_on(cloister) == (0, "Exit: attainable\nComplete.\n")
 }
 
 test "the Sunken Crypt has one trap" {
-  expect report_on(crypt.utf8_lossy())
+  expect report_on(crypt)
     == (3, "Exit: attainable\nTrap: line 6, column 8, down: ROUTE\nComplete.\n")
 }
 
 const ran_out = "The budget ran out, so there may be more.\n"
 
 test "a check whose budget runs out says so" {
-  expect report_on(keep.utf8_lossy(), budget: 1) == (4, "Exit: unknown\n{ran_out}")
+  expect report_on(keep, budget: 1) == (4, "Exit: unknown\n{ran_out}")
 }
 
 test "an attainable exit doesn't make an incomplete check a success" {

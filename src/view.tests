@@ -1,36 +1,11 @@
-// A Session runs the view with no terminal.
 import random
 import ./budget { Budget }
 import ./helpers { moves_in }
-import ./level { Direction }
+import ./keyboard { backspace, ctrl_k, ctrl_o, delete, down, end, enter, escape, home, left, up }
 import ./model { Game, random_level }
-
-type Screen { app: App, session: ui.Session }
-
-fn Screen.new(source: Str, budget: Budget = 1000, check_budget: Budget = 1000) -> Screen {
-  app = App.new("level.txt", source, budget, check_budget)
-  Screen { app, session: ui.Session.new((80, 24)) }
-}
-
-fn Screen.render(edit self) -> Text {
-  @session
-    .render((edit provider) => with ui.View = edit provider { show(edit @app, "level.txt") })
-    .text()
-}
-
-// Returns the first frame after these keys.
-fn Screen.press(edit self, keys: Str) -> ignorable Text {
-  @session.send_keys(keys, uses_alt: false)
-  @render()
-}
-
-// Returns the frame once there's nothing left to explore.
-fn Screen.wait(edit self) -> ignorable Text {
-  loop {
-    text = @render()
-    @session.advance(@session.next_timeout() else return text)
-  }
-}
+import ./playtest { Playtest }
+import ./samples { cloister, crypt, keep, treasury }
+import ./screen { Screen, offered_route }
 
 test "the lamp is lit without a key being pressed" {
   var screen = Screen.new("..A@aA*")
@@ -40,7 +15,7 @@ test "the lamp is lit without a key being pressed" {
 
 test "the lamp changes in the same frame as the step, and r rewinds" {
   var screen = Screen.new("..A@aA*")
-  expect screen.press("l\x1b[D").contains("ATTAINABLE")
+  expect screen.press("l{left}").contains("ATTAINABLE")
   expect screen.press("h").contains("HOPELESS")
   expect screen.press("hh").contains("Spoiled by step 3 (← unlocked door A).")
   expect screen.press("r").contains(each("ATTAINABLE", "Rewound to just before step 3"))
@@ -144,26 +119,21 @@ test "a dead end is only within so many steps while a nearer one may lie past th
   expect screen.press("+").contains("Dead end  1 step ")
 }
 
-const crypt: [u8] = embed "../levels/crypt.txt"
-const cloister: [u8] = embed "../levels/cloister.txt"
-const treasury: [u8] = embed "../levels/treasury.txt"
-const keep: [u8] = embed "../levels/keep.txt"
-
 test "the sample levels are what their comments say" {
-  var screen = Screen.new(crypt.utf8_lossy(), budget: 200_000)
+  var screen = Screen.new(crypt, budget: 200_000)
   expect screen.wait().contains("ATTAINABLE") and screen.wait().contains("Dead end  11 steps")
 
-  screen = Screen.new(cloister.utf8_lossy(), budget: 200_000)
+  screen = Screen.new(cloister, budget: 200_000)
   expect screen.wait().contains("Dead end  none from here")
 
-  screen = Screen.new(treasury.utf8_lossy(), budget: 200_000)
+  screen = Screen.new(treasury, budget: 200_000)
   expect screen.wait().contains("UNKNOWN")
   screen.press("lllllllkkhhhhhhhhhhhhhhhh")
   expect screen.wait().contains("ATTAINABLE")
 }
 
 test "the Keep is too large for the usual walking budget" {
-  var screen = Screen.new(keep.utf8_lossy(), budget: 200_000)
+  var screen = Screen.new(keep, budget: 200_000)
   expect screen.wait().contains("UNKNOWN")
 }
 
@@ -186,7 +156,7 @@ test "straying from a route plans a new one, and Esc dismisses it" {
   var screen = Screen.new("<.@.*")
   expect screen.press("x").contains("Shortest route to the exit: 2 steps.")
   expect screen.press("h").contains("Shortest route to the exit: 3 steps.")
-  expect not screen.press("\x1b").contains("route")
+  expect not screen.press(escape).contains("route")
   expect screen.press("xh").contains("No route reaches the exit. Spoiled by step 2")
 }
 
@@ -218,46 +188,12 @@ test "the arrows on the screen replay in the plain model, key for key" (seed: u6
   text = random_level(seed)
   var screen = Screen.new(text)
   for key in ["d", "x"] {
-    line = screen.press(key).lines()[21]
-    route = moves_in(line)
+    route = moves_in(offered_route(screen.press(key)))
     if route.is_empty() { continue }
 
-    end = Game.new(text).after_route(route) else panic("the route has an illegal move")
-    expect end.distance_to_exit() == if key == "x" { 0 } else { none }
+    game = Game.new(text).after_route(route) else panic("the route has an illegal move")
+    expect game.distance_to_exit() == if key == "x" { 0 } else { none }
   }
-}
-
-// A designer's session in the plain model.
-data Playtest { text: Text, budget: Int, moves: List<Direction> = [] }
-
-fn Playtest.game(self) -> Game {
-  Game.new(@text).after_route(@moves) else panic("the walk isn't legal")
-}
-
-fn Playtest.drop_illegal_moves(edit self) {
-  while Game.new(@text).after_route(@moves) is none { _ = @moves.pop() }
-}
-
-fn Playtest.press(edit self, key: u8) {
-  match key {
-    'h' => @moves.push(:left)
-    'j' => @moves.push(:down)
-    'k' => @moves.push(:up)
-    'l' => @moves.push(:right)
-    'u' => _ = @moves.pop()
-    '+' => @budget *= 2
-    '-' => @budget -= @budget / 2
-    else => {}
-  }
-
-  @drop_illegal_moves()
-}
-
-// The start, the exit and the ends of the lines are left alone.
-fn Playtest.overwrite(edit self, at: Size, symbol: u8) {
-  if "@*\n".has(@text[at]) { return }
-  @text = "{@text[..at]}{Char(symbol)}{@text[at + 1..]}"
-  @drop_illegal_moves()
 }
 
 test "the sidebar agrees with the plain model after each key and each edit" (seed: u64) {
@@ -316,7 +252,7 @@ test "e edits where she stands, and letters are then tiles and not commands" {
 
 test "the editor's arrows, Delete and Backspace change the tiles that they point at" {
   var screen = Screen.new("abc\nd@e\nfg*")
-  screen.press("e\x1b[A#\x1b[B\x1b[3~\x1b[B\x1b[D\x7f")
+  screen.press("e{up}#{down}{delete}{down}{left}{backspace}")
   expect screen.app.draft?.editor.source() == "a#c\nd@\n g*\n"
 }
 
@@ -331,14 +267,12 @@ test "a level with a mistake can be edited, but not one whose file can't be read
 
 test "Esc asks before it throws away changes" {
   var screen = Screen.new("@....*")
-  expect screen.press("le\x1b").contains("ATTAINABLE")
-  expect screen.press("e#\x1b").contains("Press Esc again")
-  expect screen.press("#\x1b").contains("Press Esc again")
-  expect screen.press("\x1b").contains("ATTAINABLE")
+  expect screen.press("le{escape}").contains("ATTAINABLE")
+  expect screen.press("e#{escape}").contains("Press Esc again")
+  expect screen.press("#{escape}").contains("Press Esc again")
+  expect screen.press(escape).contains("ATTAINABLE")
 }
 
-const up = "\x1b[A"
-const down = "\x1b[B"
 const three_traps = "*A@a..\n###.A."
 
 test "c lists the findings beside the map, and settles the lamp" {
@@ -369,8 +303,8 @@ test "up and down select a finding, and don't walk" {
 
 test "End and Home select the last finding and the first" {
   var screen = Screen.new("@*abc")
-  expect screen.press("c\x1b[F").contains("▸ Unreached: line 1, column 5: c")
-  expect screen.press("\x1b[H").contains("▸ Unreached: line 1, column 3: a")
+  expect screen.press("c{end}").contains("▸ Unreached: line 1, column 5: c")
+  expect screen.press(home).contains("▸ Unreached: line 1, column 3: a")
 }
 
 test "up and down don't walk when there's nothing to select, even just after an edit" {
@@ -391,7 +325,7 @@ test "the list scrolls" {
 test "the other keys work as usual while the list is open" {
   var screen = Screen.new("*@>.")
   expect screen.press("cl").contains(each("Spoiled by step 1", "Complete."))
-  expect screen.press("?\x1b").contains("Complete.")
+  expect screen.press("?{escape}").contains("Complete.")
 }
 
 test "+ and - change the check's budget, and an incomplete check runs again" {
@@ -400,29 +334,29 @@ test "+ and - change the check's budget, and an incomplete check runs again" {
   expect screen.press("+").contains(each("Complete.", "Check budget 4 ", "Budget    1,000"))
   expect screen.press("---").contains(each("Complete.", "Check budget 1 "))
   expect screen.press("+".repeat(64)).contains(each("Check budget 4,194,304 ", "--check-budget"))
-  expect screen.press("\x1b+").contains("Budget    2,000")
+  expect screen.press("{escape}+").contains("Budget    2,000")
 }
 
 test "a complete check is kept when the list is closed" {
   var screen = Screen.new(three_traps)
-  expect not screen.press("c{down}-----------\x1b").contains("Trap")
+  expect not screen.press("c{down}-----------{escape}").contains("Trap")
   expect screen.press("c").contains(each("Complete.", "▸ Trap: line 2, column 5, left"))
 }
 
 test "keys are answered while the check works, and Esc stops it" {
-  var screen = Screen.new(keep.utf8_lossy(), check_budget: 2_000_000)
+  var screen = Screen.new(keep, check_budget: 2_000_000)
   screen.wait()
   expect screen.press("c").contains(each("Exit: …", "Checking…", "UNKNOWN"))
   expect not screen.render().contains("Press +")
   expect screen.press("?").contains("check the whole level")
-  screen.press("\x1b\x1b")
+  screen.press("{escape}{escape}")
   expect screen.app.stage is :walking(walk) and walk.check is none
   expect not screen.app.is_exploring()
 }
 
 test "an edit discards the check and all that it settled, but keeps its budget" {
   var screen = Screen.new("; old\n*....@>.", budget: 1)
-  expect screen.press("c+\x1b").contains("ATTAINABLE")
+  expect screen.press("c+{escape}").contains("ATTAINABLE")
   screen.app.load("; new\n*....@>.")
   expect screen.wait().contains("UNKNOWN") and screen.app.findings().is_empty()
   expect screen.press("c").contains(each("ATTAINABLE", "Check budget 2,000"))
@@ -443,7 +377,7 @@ test "an open list starts afresh after an edit, even one that broke the level me
 
 test "Enter offers a trap's route from the start, and its last step is the one to blame" {
   var screen = Screen.new("*.@..>.", budget: 1)
-  text = screen.press("hc\r")
+  text = screen.press("hc{enter}")
   expect text.contains("A route into the trap: 3 steps.") and text.contains("\n →×3")
   expect not text.contains("Complete.")
   for _ in 0..2 { expect screen.press(" ").contains("ATTAINABLE") }
@@ -453,44 +387,45 @@ test "Enter offers a trap's route from the start, and its last step is the one t
 
 test "of the equally short routes into a trap, Enter offers the one that --check prints" {
   var screen = Screen.new("@..\n...\n..v\n*.#")
-  expect offered_route(screen.press("c\r")) == "↓ →×2 ↓"
+  expect offered_route(screen.press("c{enter}")) == "↓ →×2 ↓"
 }
 
 test "straying dismisses a trap's route, as do Esc and an edit, but a refused move doesn't" {
   var screen = Screen.new("*.@..>.")
-  expect screen.press("c\rlk").contains("A route into the trap: 2 steps.")
-  if each(true, false) { screen.press(each("h", "\x1b")) } else { screen.app.load("*.@..>..") }
+  expect screen.press("c{enter}lk").contains("A route into the trap: 2 steps.")
+  if each(true, false) { screen.press(each("h", escape)) } else { screen.app.load("*.@..>..") }
   expect not screen.wait().contains("route")
 }
 
 test "Enter does nothing without a trap" {
   var screen = Screen.new("@.*b")
-  expect screen.press("lc\r").contains(each("No walk reaches it", "Complete.", "Exit      1 step"))
+  expect screen.press("lc{enter}")
+    .contains(each("No walk reaches it", "Complete.", "Exit      1 step"))
   screen = Screen.new("@.*")
-  expect screen.press("lc\r").contains(each("Complete.", "Exit      1 step"))
+  expect screen.press("lc{enter}").contains(each("Complete.", "Exit      1 step"))
 }
 
 test "what Enter said of one finding goes when another is selected" {
   var screen = Screen.new("b#*@>.")
-  expect screen.press("c{down}\r").contains("No walk reaches it")
+  expect screen.press("c{down}{enter}").contains("No walk reaches it")
   expect not screen.press(up).contains("No walk reaches it")
 }
 
 test "the list has its keys again after the editor or the help" {
   var screen = Screen.new(three_traps)
-  screen.press("c{each("e", "?")}\x1b")
+  screen.press("c{each("e", "?")}{escape}")
   expect screen.press(down).contains("▸ Trap: line 2, column 5, left")
 }
 
 test "an incomplete check offers the routes that it has" {
   var screen = Screen.new(".<@aaaaaaaa\n##*", check_budget: 8)
   expect screen.press("c").contains("so there may be more.")
-  expect screen.press("\r ").contains("HOPELESS")
+  expect screen.press("{enter} ").contains("HOPELESS")
 }
 
 test "the marks stay when the list is closed, and go at an edit" {
   var screen = Screen.new("b#*@>.")
-  expect screen.press("c\x1b").contains("b?██**@ >!·")
+  expect screen.press("c{escape}").contains("b?██**@ >!·")
   screen.app.load("; a comment\nb#*@>.")
   expect screen.wait().contains("b ██**@ >>·")
 }
@@ -499,7 +434,7 @@ test "selecting a finding brings it into view, until the list is closed" {
   var screen = Screen.new("b#*@\n{"#\n".repeat(30)}{"#".repeat(60)}c")
   expect screen.press("c").contains("b?██**@") and not screen.render().contains("c?")
   expect screen.press(down).contains("██c?") and not screen.render().contains("b?")
-  expect screen.press("\x1b").contains("b?██**@")
+  expect screen.press(escape).contains("b?██**@")
 }
 
 // The check is complete and its list is closed.
@@ -507,11 +442,9 @@ fn checked_screen(source: Str, budget: Budget = 1) -> Screen {
   var screen = Screen.new(source, budget, check_budget: 10_000)
   screen.press("c")
   screen.wait()
-  screen.press("\x1b")
+  screen.press(escape)
   screen
 }
-
-fn offered_route(frame: Str) -> Text { frame.lines()[21].trim() }
 
 test "after a complete check, x offers a route past the walking budget, and Space follows it" {
   var screen = checked_screen("@....*")
@@ -519,8 +452,8 @@ test "after a complete check, x offers a route past the walking budget, and Spac
   text = screen.press("x")
   expect offered_route(text) == "→×5" and text.contains("@ → → → → *◆")
   expect text.contains("A route to the exit: 5 steps, maybe not the shortest.")
-  for left in reverse 1..5 {
-    expect screen.press(" ").contains("Exit      within {left} step")
+  for steps in reverse 1..5 {
+    expect screen.press(" ").contains("Exit      within {steps} step")
   }
 
   expect screen.press(" ").contains(each("You reached the exit in 5 steps.", "Exit      here"))
@@ -529,7 +462,7 @@ test "after a complete check, x offers a route past the walking budget, and Spac
 test "straying from the check's route plans a new one, and Esc dismisses it" {
   var screen = checked_screen("@....*")
   expect offered_route(screen.press("x  h")) == "→×4"
-  expect not screen.press("\x1b").contains("route")
+  expect not screen.press(escape).contains("route")
   expect screen.render().contains("Exit      within 4 steps")
 }
 
@@ -537,12 +470,12 @@ test "the check's route takes the place of the message that the budget ran out" 
   var screen = Screen.new("@....*", budget: 1)
   expect screen.press("x").contains("The budget ran out before a route to the exit")
   expect offered_route(screen.press("c")) == "→×5"
-  expect offered_route(screen.press(" \x1b")) == "→×4"
+  expect offered_route(screen.press(" {escape}")) == "→×4"
 }
 
 test "a check offers no route that she has stopped asking for" {
   var screen = Screen.new("@....*", budget: 1)
-  expect not screen.press("x{each("l", "\x1b")}c").contains("route to")
+  expect not screen.press("x{each("l", escape)}c").contains("route to")
 }
 
 test "a check that finds her hopeless tells x so" {
@@ -580,7 +513,7 @@ test "an incomplete check offers no route to the exit, even if it has found one"
     each(("@a.A*", 1, "Exit: unknown"), ("*.@aaaa", 4, "Exit: attainable"))
   var screen = Screen.new(source, budget: 1, check_budget: check_budget)
   expect screen.press("c").contains(each(start, "so there may be more."))
-  expect screen.press("\x1b").contains(each("UNKNOWN", "Exit      not found in budget"))
+  expect screen.press(escape).contains(each("UNKNOWN", "Exit      not found in budget"))
   expect screen.press("{each("", "l")}x").contains("The budget ran out before a route to the exit")
 }
 
@@ -618,7 +551,7 @@ test "after a complete check, x and the exit's distance agree with the plain mod
     key = keys[rng.below(keys.size)]
     playtest.press(key)
     before = unchecked.press("{Char(key)}x")
-    unasked = screen.press("\x1b{Char(key)}")
+    unasked = screen.press("{escape}{Char(key)}")
     asked = screen.press("x")
     if playtest.game().distance_to_exit() is none {
       expect asked.contains("No route reaches the exit.")
@@ -654,13 +587,13 @@ test "a long route is cut between whole runs" {
 }
 
 // A corridor that goes right by each of these lengths, and down two tiles after each.
-fn staircase(lengths: [Size], behind_start: Str, end: Str) -> Text {
+fn staircase(lengths: [Size], behind_start: Str, last_tile: Str) -> Text {
   var text = "{behind_start}@", column = 1
   for index, length in lengths {
     column += length
     indent = " ".repeat(column)
     text.add("{".".repeat(length)}\n{indent}.\n{indent}")
-    text.add(if index == lengths.size - 1 { end } else { "." })
+    text.add(if index == lengths.size - 1 { last_tile } else { "." })
   }
 
   text
@@ -670,8 +603,9 @@ test "whatever is shown of a route is its first runs, whole, at any size" (seed:
   var rng = random.new(seed)
   lengths = List.filled_by(1 + rng.below(16), _ => Size([1, 2, 12, 105][rng.below(4)]))
   runs = lengths.map(length => if length == 1 { "→ ↓×2" } else { "→×{length} ↓×2" }).join(" ")
-  (keys, behind_start, end) = [("x", "#", "*"), ("d", "*", "v"), ("c\r", "*", "v")][rng.below(3)]
-  var screen = Screen.new(staircase(lengths, behind_start, end), budget: 10_000)
+  (keys, behind_start, last_tile) =
+    [("x", "#", "*"), ("d", "*", "v"), ("c{enter}", "*", "v")][rng.below(3)]
+  var screen = Screen.new(staircase(lengths, behind_start, last_tile), budget: 10_000)
   screen.press(keys)
 
   // A refused move adds a notice above the route, and the help may cover it.
@@ -701,13 +635,13 @@ test "whatever is shown of a route is its first runs, whole, at any size" (seed:
 test "? shows the keys and the tiles" {
   var screen = Screen.new("@*")
   expect screen.press("?").contains(each("rewind to before it was spoiled", "switches, which flip"))
-  expect not screen.press("\x1b").contains("switches")
+  expect not screen.press(escape).contains("switches")
 }
 
 test "each screen can be drawn at any size" (seed: u64, columns: u8, rows: u8) {
   var screen = Screen.new(random_level(seed))
   screen.session.resize((Int(columns), Int(rows)))
-  screen.press("dc?\x1be")
+  screen.press("dc?{escape}e")
   expect screen.app.draft is not none
 }
 
@@ -722,7 +656,7 @@ test "any keys can be pressed, even on a tiny screen" (
   rows: Rows,
   choices: Choices,
 ) {
-  keys = "hjklur0dxc +-e?#\x1b\x7f\r\x0f\x0b"
+  keys = "hjklur0dxc +-e?#{escape}{backspace}{enter}{ctrl_o}{ctrl_k}"
   var screen = Screen.new(random_level(seed), budget: 8)
   screen.session.resize((Int(columns), Int(rows)))
   for choice in choices { screen.press("{Char(keys[choice % keys.size])}") }
