@@ -12,11 +12,16 @@ MOVES = {
     "←": ("left", "<", 0, -1),
     "→": ("right", ">", 0, 1),
 }
+KNOWN_TILES = set("@*.# ^v<>abAB12()[]")
 FLIPS = {"1": str.maketrans("()", ")("), "2": str.maketrans("[]", "][")}
 
 
 def trap_at_end(text, arrows):
-    """Replays a route such as "→×3 ↓" on the level's text, and names its last step as a trap."""
+    """Replays a route such as "→×3 ↓" on the level's text, and names its last step as a trap.
+
+    It knows only keys a and b with their doors, and switches 1 and 2 with their gates. It would
+    take any others for floor, so `expect_traps` refuses a level that has them.
+    """
     rows = text.split("\n")
     row = next(number for number, line in enumerate(rows) if "@" in line)
     column = rows[row].index("@")
@@ -56,6 +61,8 @@ def expect_traps(level, traps, seconds=30):
     listed = [line.rsplit(": ", 1) for line in findings]
     assert [trap for trap, _ in listed] == traps, run.stdout
     text = level.read_text()
+    tiles = {tile for line in text.splitlines() if not line.startswith(";") for tile in line}
+    assert tiles <= KNOWN_TILES, f"trap_at_end doesn't know {tiles - KNOWN_TILES}"
     for trap, arrows in listed:
         assert trap_at_end(text, arrows) == trap, arrows
 
