@@ -299,7 +299,6 @@ proof fn route_springs_its_trap(check: Check, number: Size, route: List<Directio
     approach = moves[..moves.size - 1]
     spring_is_real(check.judge, check.springs[number])
     replay_of_two(check.level(), Position.start(check.level()), approach, [last])
-    prove approach + [last] == moves
   }
 }
 

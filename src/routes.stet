@@ -63,8 +63,6 @@ pub fn Routes.new(atlas: Atlas, goals: [Passage]) -> Routes {
     }
 
     for number, stroll in take strolls_from(atlas.level(), from, stops.map(stop => stop.spot)) {
-      invariant every stop, leg in legs { is_leg(atlas, stop, leg) }
-
       legs[stops[number]] = stroll
     }
   }
@@ -79,8 +77,6 @@ fn stops_on_the_way(atlas: Atlas, goals: [Passage]) -> List<Stop> {
 
   var stops = Set<Stop>()
   for goal in goals {
-    invariant every known in stops { is_stop(atlas, known) }
-
     var stop = stop_before(atlas, goal)
     while stops.add(stop) and stop.region > 0 {
       invariant is_stop(atlas, stop) and every known in stops { is_stop(atlas, known) }

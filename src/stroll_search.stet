@@ -142,7 +142,6 @@ fn StrollSearch.spread_to(edit self, end: Spot) -> Size {
   claim result < @spots.size and @spots.key_at(result) == end
 
   loop {
-    invariant @ground == old @ground and @origin() == (old self).origin()
     decreases Size.largest() - @explored
 
     if @spots.position(end) is some(number) { return number }
@@ -192,10 +191,6 @@ proof fn path_is_covered(search: StrollSearch, from: Spot, path: [Direction]) {
   decreases path.size
 
   if path.size > 0 and search.ground.beyond(from, path[0]) is some(next) {
-    if search.spots.position(from) is some(at) {
-      prove has_neighbor(search.ground, search.spots, search.spots.key_at(at), path[0])
-    }
-
     path_is_covered(search, next, path[1..])
   }
 }
@@ -255,7 +250,5 @@ proof fn stroll_gives_paths(level: Level, from: Position, goal: Spot) {
   } by {
     forward_path_is_a_stroll(level, from, from.spot, route.moves)
     path_can_be_retraced(forward, from.spot, route.moves)
-    back = AnyRoute { moves: retraced(route.moves) }
-    prove backward.follow(goal, back.moves) == from.spot
   }
 }

@@ -237,15 +237,7 @@ fn Walk.settle_by(edit self, take check: Check) {
   }
 
   @probe = none
-  for at in 0..@trail.size {
-    invariant every index, visit in @trail { visit.position == (old @trail)[index].position }
-    invariant every visit in @trail[..at] {
-      visit.verdict is some(:attainable | :hopeless)
-        and is_true_of(visit.verdict, @level.value, visit.position)
-    }
-
-    @trail[at].verdict = check.verdict_on(@trail[at].position)
-  }
+  for at in 0..@trail.size { @trail[at].verdict = check.verdict_on(@trail[at].position) }
 
   @check = check
   @outlook.advance(effort: 0, lamp: @trail[@moves.size].verdict, check: @check)
